@@ -1,0 +1,4 @@
+// Compares an old and a new schema, and returns either a plan that converts every old value or an
+// example value that would break.
+
+pub module

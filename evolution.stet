@@ -2,3 +2,8 @@
 // example value that would break.
 
 pub module
+
+import ./src/value
+
+pub type Value = value.Value
+pub type Part = value.Part

@@ -1,0 +1,109 @@
+// The tree of values that schemas describe and plans convert, and paths into it.
+
+import codec
+import json
+
+// Children are Frozen, so a value can share its parts. The smallest value of a schema with n types
+// can have 2^n leaves, and sharing is what lets the checker return one as an example.
+pub type Value =
+  | bool(Bool)
+  | int(i128)
+  | float32(F32)
+  | float64(F64)
+  | text(Text)
+  | bytes(List<u8>)
+  | list(Frozen<List<Value>>)
+  | record(Frozen<Map<Text, Value>>)
+  | case(Text, Frozen<Value>)
+
+pub fn Value.list_of(take items: List<Value>) -> Value { :list(Frozen.of(items)) }
+
+// The order of the fields doesn't matter. To name one twice is a mistake, and panics.
+pub fn Value.record_of(take fields: List<(Text, Value)>) -> Value {
+  count = fields.size
+  by_name = Map.of_pairs(fields)
+  if by_name.size != count { panic("a record can't have two fields with the same name") }
+  :record(Frozen.of(by_name))
+}
+
+// A case that holds nothing has the record with no fields as its payload.
+pub fn Value.case_of(take name: Text, take payload: Value = Value.record_of([])) -> Value {
+  :case(name, Frozen.of(payload))
+}
+
+Value is Shown {
+  fn text(self) -> Text { @abbreviated(Int.max_value()) }
+}
+
+type Piece = literal(Text) | value(Value)
+
+// Writes the value out, but stops with "..." once the text has reached about max_size bytes.
+pub fn Value.abbreviated(self, max_size: Int) -> Text {
+  var out = "", pending: List<Piece> = [:value(self)]
+  while pending.pop() is some(piece) {
+    if out.size >= max_size { return out + "..." }
+    match piece {
+      :literal(text) => out.add(text)
+      :value(value) => pending.append(pieces_of(value).reversed())
+    }
+  }
+
+  out
+}
+
+fn pieces_of(value: Value) -> List<Piece> {
+  match value {
+    :bool(flag) => [:literal("{flag}")]
+    :int(number) => [:literal("{number}")]
+    :float32(number) => [:literal("{number}")]
+    :float64(number) => [:literal("{number}")]
+    :text(text) => [:literal(json.quote(text))]
+    :bytes(bytes) => [:literal("<{codec.hex(bytes)}>")]
+    :list(items) => bracketed("[", items.value.map(item => ("", item)), "]")
+    :record(fields) => bracketed("\{", fields.value.map((name, item) => ("{name}: ", item)), "}")
+    :case(name, :record(fields)) if fields.value.is_empty() => [:literal(name)]
+    :case(name, payload) => bracketed("{name}(", [("", payload.value)], ")")
+  }
+}
+
+fn bracketed(open: Str, items: [(Text, Value)], close: Str) -> List<Piece> {
+  var pieces: List<Piece> = [:literal(open)]
+  for at, (label, item) in items {
+    pieces.push(:literal(if at == 0 { label } else { ", {label}" }))
+    pieces.push(:value(item))
+  }
+
+  pieces + [:literal(close)]
+}
+
+// One step of a path, from a value to one of its children.
+pub type Part = item(Int) | field(Text) | case(Text)
+
+Part is Shown {
+  fn text(self) -> Text {
+    match self {
+      :item(index) => "[{index}]"
+      :field(name) => ".{name}"
+      :case(name) => ":{name}"
+    }
+  }
+}
+
+// Writes a path as in `$.bag[0]:potion.strength`, where `$` is the whole value.
+pub fn path_text(path: [Part]) -> Text { "$" + path.map(part => "{part}").join("") }
+
+// Returns the value that a path leads to, if this value has such a part.
+pub fn Value.at(self, path: [Part]) -> Value? {
+  var found = copy self
+  for part in path { found = try found.child(part) }
+  found
+}
+
+pub fn Value.child(self, part: Part) -> Value? {
+  match (self, part) {
+    (:list(items), :item(index)) => items.value.get(index)
+    (:record(fields), :field(name)) => fields.value.get(name)
+    (:case(name, payload), :case(wanted)) if name == wanted => payload.value
+    else => none
+  }
+}

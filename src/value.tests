@@ -1,0 +1,28 @@
+fn player() -> Value {
+  Value.record_of([
+    ("name", :text("Ann \"A\"")),
+    ("bag", Value.list_of([Value.case_of("key"), Value.case_of("gold", :int(-7))])),
+    ("skin", :bytes([0, 255])),
+  ])
+}
+
+test "a value is written out in full, or abbreviated" {
+  expect "{player()}" == `{name: "Ann \"A\"", bag: [key, gold(-7)], skin: <00ff>}`
+  expect player().abbreviated(20) == `{name: "Ann \"A\"", bag: ...`
+  expect "{Value.list_of([:bool(true), :float32(0.5), :float64(2.25)])}" == "[true, 0.5, 2.25]"
+}
+
+test "a path leads to a part of a value, or to nothing" {
+  path: List<Part> = [:field("bag"), :item(1), :case("gold")]
+  expect path_text(path) == "$.bag[1]:gold"
+  expect player().at(path) == :int(-7)
+  expect player().at([]) == player()
+  expect player().at([:field("bag"), :item(0), :case("gold")]) is none
+  expect player().at([:field("bag"), :item(2)]) is none
+  expect player().at([:item(0)]) is none
+}
+
+test "records are equal whatever the order of their fields" {
+  expect Value.record_of([("a", :int(1)), ("b", :int(2))])
+    == Value.record_of([("b", :int(2)), ("a", :int(1))])
+}

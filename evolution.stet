@@ -3,7 +3,12 @@
 
 pub module
 
+import ./src/primitive
 import ./src/value
 
 pub type Value = value.Value
 pub type Part = value.Part
+
+pub type Primitive = primitive.Primitive
+pub type Widenings = primitive.Widenings
+pub type LossyWidening = primitive.LossyWidening

@@ -1,0 +1,121 @@
+// The primitive types, and the widenings between them that lose nothing.
+
+import ./value { Value }
+
+pub type Primitive =
+  | bool
+  | int8
+  | int16
+  | int32
+  | int64
+  | uint8
+  | uint16
+  | uint32
+  | uint64
+  | float32
+  | float64
+  | text
+  | bytes
+
+data Span { low: i128, high: i128 }
+
+// The numbers that an integer type holds.
+table integer_span(primitive: Primitive) -> Span? {
+  :int8   => Span { low: -0x80, high: 0x7f }
+  :int16  => Span { low: -0x8000, high: 0x7fff }
+  :int32  => Span { low: -0x8000_0000, high: 0x7fff_ffff }
+  :int64  => Span { low: -0x8000_0000_0000_0000, high: 0x7fff_ffff_ffff_ffff }
+  :uint8  => Span { low: 0, high: 0xff }
+  :uint16 => Span { low: 0, high: 0xffff }
+  :uint32 => Span { low: 0, high: 0xffff_ffff }
+  :uint64 => Span { low: 0, high: 0xffff_ffff_ffff_ffff }
+  :bool or :float32 or :float64 or :text or :bytes => none
+}
+
+// The longest run of integers that a type holds exactly.
+fn exact_span(primitive: Primitive) -> Span? {
+  match primitive {
+    :float32 => Span { low: -0x100_0000, high: 0x100_0000 }
+    :float64 => Span { low: -0x20_0000_0000_0000, high: 0x20_0000_0000_0000 }
+    else => integer_span(primitive)
+  }
+}
+
+pub fn Primitive.holds(self, value: Value) -> Bool {
+  match value {
+    :bool(_) => self is :bool
+    :int(number) => integer_span(self) is some(span) and span.low <= number <= span.high
+    :float32(_) => self is :float32
+    :float64(_) => self is :float64
+    :text(_) => self is :text
+    :bytes(_) => self is :bytes
+    :list(_) | :record(_) | :case(_, _) => false
+  }
+}
+
+// Whether every value of this type has an exact counterpart in the other.
+pub fn Primitive.widens_to(self, target: Primitive) -> Bool {
+  if integer_span(self) is some(span) {
+    return exact_span(target) is some(room) and room.low <= span.low and span.high <= room.high
+  }
+
+  self == target or (self, target) is (:float32, :float64) | (:text, :bytes)
+}
+
+// Returns a value's counterpart in a type that its own type widens to.
+pub fn widened(value: Value, target: Primitive) -> Value {
+  match (value, target) {
+    (:int(number), :float32) => :float32(F32(number))
+    (:int(number), :float64) => :float64(F64(number))
+    (:float32(number), :float64) => :float64(F64(number))
+    (:text(text), :bytes) => :bytes(copy text.bytes)
+    else => value
+  }
+}
+
+pub proof fn widened_value_is_valid(source: Primitive, target: Primitive, value: Value) {
+  require source.widens_to(target), source.holds(value)
+  claim target.holds(widened(value, target))
+}
+
+pub data Widening { source: Primitive, target: Primitive }
+
+// The widenings that the user permits. They don't chain: each pair has to be listed.
+pub type Widenings { permitted: List<Widening> }
+  claim every widening in @permitted { widening.source.widens_to(widening.target) }
+
+pub data LossyWidening { source: Primitive, target: Primitive }
+
+LossyWidening is Shown {
+  fn text(self) -> Text { "{@source.name} to {@target.name} isn't a lossless widening" }
+}
+
+pub fn Widenings.of(pairs: [(Primitive, Primitive)]) -> Widenings fails LossyWidening {
+  claim fails == pairs.any(((source, target)) => not source.widens_to(target))
+  claim if succeeds {
+    every source: Primitive {
+      every target: Primitive {
+        result.permits(source, target) == pairs.has((source, target))
+      }
+    }
+  }
+
+  for (source, target) in pairs {
+    if not source.widens_to(target) { fail LossyWidening { source, target } }
+  }
+
+  Widenings { permitted: pairs.map(((source, target)) => Widening { source, target }) }
+}
+
+pub fn Widenings.nothing() -> Widenings { Widenings { permitted: [] } }
+
+pub fn Widenings.all_lossless() -> Widenings {
+  pairs = Primitive.all.flat_map(source => Primitive.all.map(target => Widening { source, target }))
+  Widenings { permitted: pairs.filter(pair => pair.source.widens_to(pair.target)) }
+}
+
+pub fn Widenings.permits(self, source: Primitive, target: Primitive) -> Bool {
+  claim if result { source.widens_to(target) }
+
+  @permitted.has(Widening { source, target })
+}

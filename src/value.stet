@@ -59,9 +59,9 @@ fn pieces_of(value: Value) -> List<Piece> {
     :float64(number) => [:literal("{number}")]
     :text(text) => [:literal(json.quote(text))]
     :bytes(bytes) => [:literal("<{codec.hex(bytes)}>")]
-    :list(items) => bracketed("[", items.value.map(item => ("", item)), "]")
-    :record(fields) => bracketed("\{", fields.value.map((name, item) => ("{name}: ", item)), "}")
-    :case(name, :record(fields)) if fields.value.is_empty() => [:literal(name)]
+    :list(items) => bracketed("[", items.map(item => ("", item)), "]")
+    :record(fields) => bracketed("\{", fields.map((name, item) => ("{name}: ", item)), "}")
+    :case(name, :record(fields)) if fields.is_empty() => [:literal(name)]
     :case(name, payload) => bracketed("{name}(", [("", payload.value)], ")")
   }
 }
@@ -101,9 +101,43 @@ pub fn Value.at(self, path: [Part]) -> Value? {
 
 pub fn Value.child(self, part: Part) -> Value? {
   match (self, part) {
-    (:list(items), :item(index)) => items.value.get(index)
-    (:record(fields), :field(name)) => fields.value.get(name)
+    (:list(items), :item(index)) => items.get(index)
+    (:record(fields), :field(name)) => fields.get(name)
     (:case(name, payload), :case(wanted)) if name == wanted => payload.value
     else => none
   }
+}
+
+// The number of values in the tree, which shows that a walk over it ends.
+pub spec fn Value.weight(self) -> Int {
+  claim result >= 1
+
+  match self {
+    :list(items) => 1 + items.sum(item => item.weight())
+    :record(fields) => 1 + weight_of_first(fields, fields.size)
+    :case(_, payload) => 1 + payload.weight()
+    else => 1
+  }
+}
+
+// The prover can't see that a recursion through a Map's `sum` ends, so this counts along it.
+spec fn weight_of_first(fields: Map<Text, Value>, count: Int) -> Int {
+  claim result >= 0
+
+  if not 0 < count <= fields.size { return 0 }
+  weight_of_first(fields, count - 1) + fields.value_at(count - 1).weight()
+}
+
+proof fn weight_of_first_is_a_sum(fields: Map<Text, Value>, count: Int) {
+  require 0 <= count <= fields.size
+  claim weight_of_first(fields, count)
+    == fields.entry_list()[..count].sum(field => field.value.weight())
+}
+
+pub proof fn weight_of_record(value: Value) {
+  claim if value is :record(fields) {
+    value.weight() == 1 + fields.entry_list().sum(field => field.value.weight())
+  }
+
+  if value is :record(fields) { weight_of_first_is_a_sum(fields, fields.size) }
 }

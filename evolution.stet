@@ -3,8 +3,17 @@
 
 pub module
 
+import ./src/description
+import ./src/graph
 import ./src/primitive
+import ./src/schema
 import ./src/value
+
+pub type Cases = graph.Cases
+
+pub type FieldNode = graph.FieldNode
+
+pub type Node = graph.Node
 
 pub type Value = value.Value
 pub type Part = value.Part
@@ -12,3 +21,13 @@ pub type Part = value.Part
 pub type Primitive = primitive.Primitive
 pub type Widenings = primitive.Widenings
 pub type LossyWidening = primitive.LossyWidening
+
+pub type Schema = schema.Schema
+pub type Type = description.Type
+pub type Field = description.Field
+pub type Case = description.Case
+pub type Definition = description.Definition
+pub type MalformedSchema = description.MalformedSchema
+pub type Fault = description.Fault
+pub type InvalidValue = graph.InvalidValue
+pub type Flaw = graph.Flaw

@@ -46,6 +46,14 @@ pub spec fn is_closed(nodes: [Node]) -> Bool {
   every node in nodes { refers_below(node, nodes.size) }
 }
 
+// No field of a record has another's name as an alias.
+pub spec fn aliases_are_not_names(node: Node) -> Bool {
+  :record(fields) = node else return true
+  every _, field in fields {
+    every alias in field.aliases { not fields.has(alias) }
+  }
+}
+
 // The type's name in a message.
 pub fn Node.kind(self) -> Text {
   match self {

@@ -1,0 +1,57 @@
+// How a user describes a schema, and the ways in which a description can be wrong.
+
+import ./graph { InvalidValue }
+import ./primitive { Primitive }
+import ./value { Value }
+
+pub type Type =
+  | primitive(Primitive)
+  | list(Type)
+  | record(List<Field>)
+  | variant(List<Case>)
+  | named(Text)
+
+// Aliases are the names that a field or a case had in older schemas. The default fills the field
+// when the old record had it under none of those names.
+pub data Field { name: Text, type: Type, default: Value? = none, aliases: List<Text> = [] }
+pub data Case { name: Text, payload: Type = :record([]), aliases: List<Text> = [] }
+
+pub data Definition { name: Text, type: Type }
+
+pub type Fault =
+  | duplicate_type
+  | unknown_type(Text)
+  | circular_name
+  | duplicate_name(Text)
+  | ambiguous_alias(Text)
+  | invalid_default(InvalidValue)
+
+// `place` is written as in `Player.bag[]:potion`, and starts with `$` inside the root type.
+pub data MalformedSchema { place: Text, fault: Fault }
+
+MalformedSchema is Shown {
+  fn text(self) -> Text {
+    fault = match @fault {
+      :duplicate_type => "two types have this name"
+      :unknown_type(name) => "no type is named {name}"
+      :circular_name => "this name only leads to other names, in a circle"
+      :duplicate_name(name) => "two fields or cases are named {name}"
+      :ambiguous_alias(alias) => "two fields or cases answer to {alias}"
+      :invalid_default(invalid) => "the default isn't valid: {invalid}"
+    }
+
+    "{@place}: {fault}"
+  }
+}
+
+// The number of types that are written out in this one, which shows that a walk over it ends.
+pub spec fn Type.weight(self) -> Int {
+  claim result >= 1
+
+  match self {
+    :primitive(_) | :named(_) => 1
+    :list(item) => 1 + item.weight()
+    :record(fields) => 1 + fields.sum(field => field.type.weight())
+    :variant(cases) => 1 + cases.sum(case => case.payload.weight())
+  }
+}

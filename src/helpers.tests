@@ -1,0 +1,21 @@
+// Short ways to write descriptions in tests.
+
+import ./description { Case, Definition, Field, Type }
+
+pub const int8: Type = :primitive(:int8)
+pub const int32: Type = :primitive(:int32)
+pub const text: Type = :primitive(:text)
+
+pub fn field(name: Str, type: Type, aliases: [Text] = []) -> Field { Field { name, type, aliases } }
+
+pub fn case(name: Str, payload: Type = :record([]), aliases: [Text] = []) -> Case {
+  Case { name, payload, aliases }
+}
+
+pub fn define(name: Str, type: Type) -> Definition { Definition { name, type } }
+
+// A linked list of `item`s, which has to be defined under `name`.
+pub fn chain(name: Str, item: Type) -> Definition {
+  link: Type = :record([field("item", item), field("rest", :named(name))])
+  define(name, :variant([case("link", link), case("end")]))
+}

@@ -1,0 +1,59 @@
+// A schema that's known to be well formed.
+
+import ./description { Definition, MalformedSchema, Type }
+import ./graph {
+  InvalidValue, Node, TypeId, aliases_are_not_names, find_invalid, is_closed, is_valid,
+}
+import ./resolve { Origin, Resolved, place_of, resolve }
+import ./value { Value }
+
+pub type Schema { pub readonly root: TypeId, pub readonly nodes: List<Node>, origins: List<Origin> }
+  claim @root < @nodes.size == @origins.size and is_closed(@nodes)
+  claim every node in @nodes {
+    aliases_are_not_names(node) and defaults_are_valid(@nodes, node)
+  }
+
+pub spec fn defaults_are_valid(nodes: [Node], node: Node) -> Bool {
+  :record(fields) = node else return true
+  every _, field in fields {
+    if field.default is some(default) { is_valid(nodes, field.type, default) }
+  }
+}
+
+// The schema's values are those of `root`. Every definition has to be well formed, even one that
+// the root doesn't use.
+pub fn Schema.new(take root: Type, take definitions: List<Definition> = []) -> Schema
+    fails MalformedSchema {
+  claim terminates
+
+  resolved = resolve(root, definitions)
+  for id, node in resolved.nodes {
+    :record(fields) = node else continue
+    for name, field in fields {
+      default = field.default else continue
+      if find_invalid(resolved.nodes, field.type, default) is some(invalid) {
+        place = "{place_of(resolved.origins, resolved.origins[id])}.{name}"
+        fail MalformedSchema { place, fault: :invalid_default(invalid) }
+      }
+    }
+  }
+
+  Schema { root: resolved.root, nodes: resolved.nodes, origins: resolved.origins }
+}
+
+pub spec fn Schema.holds(self, value: Value) -> Bool { is_valid(@nodes, @root, value) }
+
+pub fn Schema.validate(self, value: Value) fails InvalidValue {
+  claim succeeds == @holds(value)
+  claim terminates
+  claim never panics
+
+  if find_invalid(@nodes, @root, value) is some(invalid) { fail invalid }
+}
+
+// Says where one of this schema's types was written, as in `Player.bag[]:potion`.
+pub fn Schema.place(self, id: TypeId) -> Text {
+  require id < @nodes.size
+
+  place_of(@origins, @origins[id])
+}

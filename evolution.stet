@@ -9,12 +9,6 @@ import ./src/primitive
 import ./src/schema
 import ./src/value
 
-pub type Cases = graph.Cases
-
-pub type FieldNode = graph.FieldNode
-
-pub type Node = graph.Node
-
 pub type Value = value.Value
 pub type Part = value.Part
 

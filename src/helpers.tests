@@ -19,3 +19,8 @@ pub fn chain(name: Str, item: Type) -> Definition {
   link: Type = :record([field("item", item), field("rest", :named(name))])
   define(name, :variant([case("link", link), case("end")]))
 }
+
+// A record that holds itself, and so has no finite values.
+pub fn endless() -> Definition {
+  define("Endless", :record([field("next", :named("Endless"))]))
+}

@@ -5,15 +5,22 @@ import ./graph {
   InvalidValue, Node, TypeId, aliases_are_not_names, find_invalid, is_closed, is_valid,
 }
 import ./resolve { Origin, Resolved, place_of, resolve }
+import ./samples { Sample, are_samples, find_samples, valid_value_has_sample }
 import ./value { Value }
 
-pub type Schema { pub readonly root: TypeId, pub readonly nodes: List<Node>, origins: List<Origin> }
+pub type Schema {
+  internal readonly root: TypeId,
+  internal readonly nodes: List<Node>,
+  internal readonly samples: List<Sample?>,
+  origins: List<Origin>,
+}
+  claim are_samples(@nodes, @samples)
   claim @root < @nodes.size == @origins.size and is_closed(@nodes)
   claim every node in @nodes {
     aliases_are_not_names(node) and defaults_are_valid(@nodes, node)
   }
 
-pub spec fn defaults_are_valid(nodes: [Node], node: Node) -> Bool {
+internal spec fn defaults_are_valid(nodes: [Node], node: Node) -> Bool {
   :record(fields) = node else return true
   every _, field in fields {
     if field.default is some(default) { is_valid(nodes, field.type, default) }
@@ -38,7 +45,8 @@ pub fn Schema.new(take root: Type, take definitions: List<Definition> = []) -> S
     }
   }
 
-  Schema { root: resolved.root, nodes: resolved.nodes, origins: resolved.origins }
+  samples = find_samples(resolved.nodes)
+  Schema { root: resolved.root, nodes: resolved.nodes, samples, origins: resolved.origins }
 }
 
 pub spec fn Schema.holds(self, value: Value) -> Bool { is_valid(@nodes, @root, value) }
@@ -49,6 +57,18 @@ pub fn Schema.validate(self, value: Value) fails InvalidValue {
   claim never panics
 
   if find_invalid(@nodes, @root, value) is some(invalid) { fail invalid }
+}
+
+// Returns a smallest valid value, or none if the schema has no finite values.
+pub fn Schema.sample(self) -> Value? {
+  claim if result is some(value) { @holds(value) }
+  claim every value: Value {
+    if @holds(value) { result is not none }
+  } by {
+    valid_value_has_sample(@nodes, @samples, @root, value)
+  }
+
+  (try @samples[@root]).value
 }
 
 // Says where one of this schema's types was written, as in `Player.bag[]:potion`.

@@ -78,6 +78,25 @@ pub proof fn widened_value_is_valid(source: Primitive, target: Primitive, value:
   claim target.holds(widened(value, target))
 }
 
+// Returns a value of this type that the target would lose, if there is one, so that an example
+// shows why the change is refused.
+pub fn Primitive.hardest_for(self, target: Primitive) -> Value {
+  claim @holds(result)
+
+  if integer_span(self) is some(span) {
+    is_too_low = integer_span(target) is some(room) and span.low < room.low
+    return :int(if is_too_low { span.low } else { span.high })
+  }
+
+  match self {
+    :float32 => :float32(0.5)
+    :float64 => :float64(0.1)
+    :text => :text("a")
+    :bytes => :bytes([0xff])
+    else => :bool(true)
+  }
+}
+
 pub data Widening { source: Primitive, target: Primitive }
 
 // The widenings that the user permits. They don't chain: each pair has to be listed.

@@ -1,0 +1,103 @@
+// The rules by which an old value is read under a new schema. They're definitions for claims to
+// use, and never run: the checker and the converter are both proved against them.
+
+import ./graph { Cases, FieldNode, TypeId, is_valid }
+import ./primitive { Primitive, Widenings, widened, widened_value_is_valid }
+import ./schema { Schema }
+import ./value { Part, Value }
+
+pub data Comparison { older: Schema, newer: Schema, widenings: Widenings }
+
+// A type of the old schema, and the type of the new one that it's read as.
+pub data Pair { older: TypeId, newer: TypeId }
+
+pub fn Comparison.root(self) -> Pair { Pair { older: @older.root, newer: @newer.root } }
+
+pub spec fn Comparison.has(self, pair: Pair) -> Bool {
+  pair.older < @older.nodes.size and pair.newer < @newer.nodes.size
+}
+
+// The old fields that a new field answers to.
+pub spec fn sources_of(name: Text, field: FieldNode, old_fields: Map<Text, FieldNode>) -> [Text] {
+  ([name] + field.aliases).filter(source => old_fields.has(source))
+}
+
+// The new case that answers to an old case's name.
+pub spec fn target_of(name: Text, new_cases: Cases) -> Text? {
+  if new_cases.payloads.has(name) { return name }
+  target = try new_cases.aliases.get(name)
+  if new_cases.payloads.has(target) { target } else { none }
+}
+
+// `value`, of the pair's old type, is read as `output` under its new type.
+pub spec fn Comparison.reads_as(self, pair: Pair, value: Value, output: Value) -> Bool {
+  if not @has(pair) { return false }
+  match (@older.nodes[pair.older], @newer.nodes[pair.newer]) {
+    (:primitive(source), :primitive(target)) => if source == target {
+      identical(output, value)
+    } else {
+      @widenings.permits(source, target) and identical(output, widened(value, target))
+    }
+    (:list(older), :list(newer)) => value is :list(items)
+      and output is :list(outputs)
+      and outputs.size == items.size
+      and every at, item in items { @reads_as(Pair { older, newer }, item, outputs[at]) }
+    (:record(old_fields), :record(new_fields)) => value is :record(entries)
+      and output is :record(outputs)
+      and (every name, _ in outputs { new_fields.has(name) })
+      and every name, field in new_fields {
+        outputs.get(name) is some(filled) and match sources_of(name, field, old_fields) {
+          [] => field.default is some(default) and identical(filled, default)
+          [source] => old_fields.get(source) is some(old_field)
+            and entries.get(source) is some(entry)
+            and @reads_as(Pair { older: old_field.type, newer: field.type }, entry, filled)
+          else => false
+        }
+      }
+    (:variant(old_cases), :variant(new_cases)) => value is :case(name, payload)
+      and output is :case(new_name, new_payload)
+      and target_of(name, new_cases) == new_name
+      and old_cases.payloads.get(name) is some(older)
+      and new_cases.payloads.get(new_name) is some(newer)
+      and @reads_as(Pair { older, newer }, payload, new_payload)
+    else => false
+  }
+}
+
+// Whatever a valid old value is read as is a valid new one.
+pub proof fn reading_is_valid(comparison: Comparison, pair: Pair, value: Value, output: Value) {
+  require is_valid(comparison.older.nodes, pair.older, value)
+  require comparison.reads_as(pair, value, output)
+  claim is_valid(comparison.newer.nodes, pair.newer, output)
+
+  match (comparison.older.nodes[pair.older], comparison.newer.nodes[pair.newer], value, output) {
+    (:primitive(source), :primitive(target), _, _) => if source != target {
+      widened_value_is_valid(source, target, value)
+    }
+    (:list(older), :list(newer), :list(items), :list(outputs)) => {
+      prove every at, item in items { is_valid(comparison.newer.nodes, newer, outputs[at]) } by {
+        reading_is_valid(comparison, Pair { older, newer }, item, outputs[at])
+      }
+    }
+    (:record(old_fields), :record(new_fields), :record(entries), :record(outputs)) => {
+      prove every name, field in new_fields {
+        is_valid(comparison.newer.nodes, field.type, outputs[name])
+      } by {
+        if sources_of(name, field, old_fields) is [source] {
+          child = Pair { older: old_fields[source].type, newer: field.type }
+          reading_is_valid(comparison, child, entries[source], outputs[name])
+        }
+      }
+    }
+    (
+      :variant(old_cases),
+      :variant(new_cases),
+      :case(name, payload),
+      :case(new_name, new_payload),
+    ) => {
+      child = Pair { older: old_cases.payloads[name], newer: new_cases.payloads[new_name] }
+      reading_is_valid(comparison, child, payload, new_payload)
+    }
+    else => {}
+  }
+}

@@ -4,24 +4,57 @@
 pub module
 
 import ./src/description
+import ./src/example
 import ./src/graph
+import ./src/plan
 import ./src/primitive
+import ./src/rules { Comparison }
 import ./src/schema
+import ./src/search
+import ./src/step
 import ./src/value
 
-pub type Value = value.Value
-pub type Part = value.Part
+// Says whether every value of `older` can be read under `newer`.
+pub fn check(older: Schema, newer: Schema, widenings: Widenings = Widenings.nothing()) -> Verdict {
+  spec comparison = Comparison { older, newer, widenings }
 
-pub type Primitive = primitive.Primitive
-pub type Widenings = primitive.Widenings
-pub type LossyWidening = primitive.LossyWidening
+  // A plan is for these schemas and these widenings.
+  claim if result is :compatible(found) { plan.is_for(found, comparison) }
 
+  // An example is valid under the old schema and unreadable under the new, at its path.
+  claim if result is :breaking(found) { example.is_example(comparison, found) }
+  claim terminates
+
+  search.search(Comparison { older, newer, widenings })
+}
+
+// Describing a schema.
 pub type Schema = schema.Schema
 pub type Type = description.Type
 pub type Field = description.Field
 pub type Case = description.Case
 pub type Definition = description.Definition
+pub type Primitive = primitive.Primitive
+pub type Widenings = primitive.Widenings
+
+// Values.
+pub type Value = value.Value
+pub type Part = value.Part
+
+// What `check` returns.
+pub type Verdict = search.Verdict
+pub type Example = example.Example
+pub type Reason = step.Reason
+pub type Plan = plan.Plan
+pub type Pair = rules.Pair
+pub type Step = step.Step
+pub type RecordStep = step.RecordStep
+pub type FieldStep = step.FieldStep
+pub type CaseStep = step.CaseStep
+
+// Failures.
 pub type MalformedSchema = description.MalformedSchema
 pub type Fault = description.Fault
+pub type LossyWidening = primitive.LossyWidening
 pub type InvalidValue = graph.InvalidValue
 pub type Flaw = graph.Flaw

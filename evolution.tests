@@ -1,0 +1,62 @@
+import ./src/helpers { case, chain, define, endless, field, int32, int8, text }
+
+fn verdict(older: Schema, newer: Schema) -> Text {
+  match check(older, newer, Widenings.of([(:int8, :int32)])) {
+    :compatible(_) => "compatible"
+    :breaking(found) => {
+      older.validate(found.value)
+      "{found}"
+    }
+  }
+}
+
+fn chain_of(item: Type) -> Schema { Schema.new(:named("Chain"), [chain("Chain", item)]) }
+
+test "an example is a whole value, with the path to the trouble in the old names" {
+  items: Type = :list(:variant([case("key"), case("gold", int32)]))
+  older = Schema.new(:record([field("name", text), field("bag", items)]))
+  new_items: Type = :list(:variant([case("key"), case("coins", int8, ["gold"])]))
+  newer = Schema.new(:record([field("items", new_items, ["bag"])]))
+  expect verdict(older, newer)
+    == `{name: "", bag: [gold(-2147483648)]} breaks at $.bag[0]:gold: int32 can't be read as int8`
+}
+
+test "recursive types are compared by their shape, whatever they're called" {
+  expect verdict(chain_of(int8), Schema.new(:named("L"), [chain("L", int32)])) == "compatible"
+  expect verdict(chain_of(int8), chain_of(text))
+    == "link(\{item: 127, rest: end}) breaks at $:link.item: int8 can't be read as text"
+}
+
+test "trouble that only shows on the second time round a recursion is found" {
+  even = define("Even", :variant([case("end"), case("more", :named("Odd"))]))
+  odd = define("Odd", :variant([case("more", :named("Even"))]))
+  any_count = define("Count", :variant([case("end"), case("more", :named("Count"))]))
+  evens = Schema.new(:named("Even"), [even, odd])
+  counts = Schema.new(:named("Count"), [any_count])
+  expect verdict(evens, counts) == "compatible"
+  expect verdict(counts, evens) == "more(end) breaks at $:more: the new type has no case for end"
+}
+
+fn with_endless(root: Type) -> Schema { Schema.new(root, [endless()]) }
+
+test "a type with no finite values raises no false alarm" {
+  void: Type = :named("Endless")
+  (older, newer) = each(
+    (void, text),
+    (Type.list(void), Type.list(text)),
+    (Type.record([field("a", int8), field("b", void)]), Type.record([field("c", text)])),
+    (Type.record([field("a", void), field("b", void)]), Type.record([field("a", void, ["b"])])),
+    (Type.variant([case("a"), case("b", void)]), Type.variant([case("a")])),
+    (Type.variant([case("a"), case("b", void)]), Type.variant([case("a"), case("b", text)])),
+  )
+
+  expect verdict(with_endless(older), with_endless(newer)) == "compatible"
+}
+
+test "a type with no finite values hides no real alarm" {
+  expect verdict(with_endless(:list(:named("Endless"))), with_endless(text))
+    == "[] breaks at $: list can't be read as text"
+
+  expect verdict(with_endless(:record([])), with_endless(:named("Endless")))
+    == "\{} breaks at $: the new field next has no default"
+}

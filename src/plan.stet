@@ -1,0 +1,39 @@
+// A conversion plan: a step for each pair of types that a conversion can come to.
+
+import ./rules { Comparison, Pair }
+import ./step { Step, is_step }
+
+pub type Plan { internal readonly comparison: Comparison, pub readonly steps: Map<Pair, Step> }
+  claim is_plan(@comparison, @steps)
+
+internal spec fn is_plan(comparison: Comparison, steps: Map<Pair, Step>) -> Bool {
+  steps.has(comparison.root()) and every pair, step in steps {
+    is_step(comparison, pair, step) and every child: Pair {
+      if refers_to(step, child) { steps.has(child) }
+    }
+  }
+}
+
+internal spec fn refers_to(step: Step, child: Pair) -> Bool {
+  match step {
+    :keep | :widen(_, _) | :no_values => false
+    :list(item) => item == child
+    :record(record) => any _, field in record.fields {
+      field is :convert(_, pair) and pair == child
+    }
+    :variant(cases) => any _, case in cases { case.payload == child }
+  }
+}
+
+pub spec fn is_for(plan: Plan, comparison: Comparison) -> Bool {
+  identical(plan.comparison, comparison)
+}
+
+internal fn Plan.of(take comparison: Comparison, take steps: Map<Pair, Step>) -> Plan {
+  proved require is_plan(comparison, steps)
+
+  Plan { comparison, steps }
+}
+
+// The pair whose step converts a whole value.
+pub fn Plan.root(self) -> Pair { @comparison.root() }

@@ -1,0 +1,123 @@
+// Visits every pair of types that reading an old value can come to, nearest first.
+
+import ./example { Arrival, Example, can_hold, example_of, is_example, is_trail }
+import ./plan { Plan, is_for, is_plan, refers_to }
+import ./rules { Comparison, Pair }
+import ./step { Step, compare, is_step }
+import ./value { Part }
+
+pub type Verdict = compatible(Plan) | breaking(Example)
+
+// Each pair is compared once, which is why recursive types can't keep this going.
+pub fn search(take comparison: Comparison) -> Verdict {
+  claim match result {
+    :compatible(plan) => is_for(plan, old comparison)
+    :breaking(example) => is_example(old comparison, example)
+  }
+
+  claim terminates
+
+  var trail = Map<Pair, Arrival?>(), steps = Map<Pair, Step>(), done: Size = 0
+  trail[comparison.root()] = none
+  while done < trail.size {
+    invariant done <= trail.size and trail.has(comparison.root())
+    invariant is_trail(comparison, trail) and are_pairs(comparison, trail)
+    invariant every at in 0..done { steps.has(trail.key_at(at)) }
+    invariant every pair, step in steps {
+      is_step(comparison, pair, step) and every child: Pair {
+        if refers_to(step, child) { trail.has(child) }
+      }
+    }
+
+    decreases comparison.older.nodes.size * comparison.newer.nodes.size - done
+
+    proof pairs_are_finite(comparison, trail)
+    next = copy trail.key_at(done)
+    match compare(comparison, next) {
+      :trouble(trouble) => return :breaking(example_of(comparison, trail, done, trouble))
+      :step(found) => {
+        visit_children(comparison, edit trail, done, found)
+        steps[next] = found
+      }
+    }
+
+    done += 1
+  }
+
+  prove every pair, _ in trail { steps.has(pair) }
+  :compatible(Plan.of(comparison, steps))
+}
+
+spec fn are_pairs(comparison: Comparison, trail: Map<Pair, Arrival?>) -> Bool {
+  every pair, _ in trail { comparison.has(pair) }
+}
+
+proof fn pairs_are_finite(comparison: Comparison, trail: Map<Pair, Arrival?>) {
+  require are_pairs(comparison, trail)
+  claim trail.size <= comparison.older.nodes.size * comparison.newer.nodes.size
+
+  width = comparison.newer.nodes.size
+  count = comparison.older.nodes.size * width
+  pigeonhole_in_range(
+    trail.entry_list(),
+    entry => entry.key.older * width + entry.key.newer,
+    0,
+    count,
+  )
+}
+
+// Adds the pairs that a step refers to, apart from those that the trail already has.
+fn visit_children(
+  comparison: Comparison,
+  edit trail: Map<Pair, Arrival?>,
+  parent: Size,
+  step: Step,
+) {
+  proved require is_trail(comparison, trail) and are_pairs(comparison, trail)
+  proved require parent < trail.size and is_step(comparison, trail.key_at(parent), step)
+  claim is_trail(comparison, trail) and are_pairs(comparison, trail)
+  claim extends(trail, old trail)
+  claim every child: Pair {
+    if refers_to(step, child) { trail.has(child) }
+  }
+
+  links = links_of(step, proof_only(comparison), proof_only(trail.key_at(parent)))
+  for at, link in links {
+    invariant is_trail(comparison, trail) and are_pairs(comparison, trail)
+    invariant extends(trail, old trail)
+    invariant every earlier in links[..at] { trail.has(earlier.child) }
+
+    if not trail.has(link.child) { trail[link.child] = Arrival { parent, part: link.part } }
+  }
+}
+
+spec fn extends(trail: Map<Pair, Arrival?>, before: Map<Pair, Arrival?>) -> Bool {
+  trail.size >= before.size
+    and (every at in 0..before.size { trail.key_at(at) == before.key_at(at) })
+    and every pair, _ in before { trail.has(pair) }
+}
+
+data Link { part: Part, child: Pair }
+
+fn links_of(step: Step, comparison: ProofOnly<Comparison>, pair: ProofOnly<Pair>) -> List<Link> {
+  proved require is_step(comparison, pair, step)
+  claim every link in result {
+    comparison.has(link.child) and can_hold(comparison, pair, link.part, link.child)
+  }
+
+  claim every child: Pair {
+    if refers_to(step, child) {
+      any link in result { link.child == child }
+    }
+  }
+
+  match step {
+    :keep | :widen(_, _) | :no_values => []
+    :list(child) => [Link { part: :item(0), child }]
+    :record(record) => record.fields.filter_map((_, field) => {
+      :convert(source, child) = field else return none
+      Link { part: :field(source), child }
+    })
+    :variant(cases) => cases.map((name, case) => Link { part: :case(name), child: case.payload })
+  }
+}

@@ -1,6 +1,11 @@
 // Short ways to write descriptions in tests.
 
 import ./description { Case, Definition, Field, Type }
+import ./plan { Plan }
+import ./primitive { Widenings }
+import ./rules { Comparison }
+import ./schema { Schema }
+import ./search { search }
 
 pub const int8: Type = :primitive(:int8)
 pub const int32: Type = :primitive(:int32)
@@ -23,4 +28,11 @@ pub fn chain(name: Str, item: Type) -> Definition {
 // A record that holds itself, and so has no finite values.
 pub fn endless() -> Definition {
   define("Endless", :record([field("next", :named("Endless"))]))
+}
+
+pub fn plan_for(older: Schema, newer: Schema) -> Plan {
+  match search(Comparison { older, newer, widenings: Widenings.all_lossless() }) {
+    :compatible(plan) => plan
+    :breaking(example) => panic("expected a plan, but {example}")
+  }
 }

@@ -1,7 +1,10 @@
 // A conversion plan: a step for each pair of types that a conversion can come to.
 
-import ./rules { Comparison, Pair }
+import ./convert { run }
+import ./graph { InvalidValue }
+import ./rules { Comparison, Pair, reading_is_valid }
 import ./step { Step, is_step }
+import ./value { Value }
 
 pub type Plan { internal readonly comparison: Comparison, pub readonly steps: Map<Pair, Step> }
   claim is_plan(@comparison, @steps)
@@ -37,3 +40,20 @@ internal fn Plan.of(take comparison: Comparison, take steps: Map<Pair, Step>) ->
 
 // The pair whose step converts a whole value.
 pub fn Plan.root(self) -> Pair { @comparison.root() }
+
+// Converts a value of the old schema into one of the new.
+pub fn Plan.convert(self, value: Value) -> Value fails InvalidValue {
+  // Every valid old value is converted, and nothing else is.
+  claim succeeds == @comparison.older.holds(value)
+  claim terminates
+  claim never panics
+
+  // What comes out is a valid new value, and is what the rules read the old one as.
+  claim if succeeds { @comparison.newer.holds(result) }
+  claim if succeeds { @comparison.reads_as(@root(), value, result) }
+
+  @comparison.older.validate(value)
+  output = run(@comparison, @steps, value)
+  proof reading_is_valid(@comparison, @root(), value, output)
+  output
+}

@@ -23,6 +23,9 @@ pub fn check(older: Schema, newer: Schema, widenings: Widenings = Widenings.noth
 
   // An example is valid under the old schema and unreadable under the new, at its path.
   claim if result is :breaking(found) { example.is_example(comparison, found) }
+
+  // Identical schemas get a plan that changes nothing.
+  claim if identical(older, newer) { result is :compatible(found) and found.is_identity }
   claim terminates
 
   search.search(Comparison { older, newer, widenings })

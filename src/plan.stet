@@ -2,12 +2,18 @@
 
 import ./convert { run }
 import ./graph { InvalidValue }
+import ./identity { changes_nothing, reads_as_itself }
 import ./rules { Comparison, Pair, reading_is_valid }
 import ./step { Step, is_step }
 import ./value { Value }
 
-pub type Plan { internal readonly comparison: Comparison, pub readonly steps: Map<Pair, Step> }
+pub type Plan {
+  internal readonly comparison: Comparison,
+  pub readonly steps: Map<Pair, Step>,
+  pub readonly is_identity: Bool,
+}
   claim is_plan(@comparison, @steps)
+  claim @is_identity == every _, step in @steps { changes_nothing(step) }
 
 internal spec fn is_plan(comparison: Comparison, steps: Map<Pair, Step>) -> Bool {
   steps.has(comparison.root()) and every pair, step in steps {
@@ -35,7 +41,8 @@ pub spec fn is_for(plan: Plan, comparison: Comparison) -> Bool {
 internal fn Plan.of(take comparison: Comparison, take steps: Map<Pair, Step>) -> Plan {
   proved require is_plan(comparison, steps)
 
-  Plan { comparison, steps }
+  is_identity = steps.all((_, step) => changes_nothing(step))
+  Plan { comparison, steps, is_identity }
 }
 
 // The pair whose step converts a whole value.
@@ -51,9 +58,16 @@ pub fn Plan.convert(self, value: Value) -> Value fails InvalidValue {
   // What comes out is a valid new value, and is what the rules read the old one as.
   claim if succeeds { @comparison.newer.holds(result) }
   claim if succeeds { @comparison.reads_as(@root(), value, result) }
+  claim if succeeds and @is_identity { identical(result, value) }
 
   @comparison.older.validate(value)
-  output = run(@comparison, @steps, value)
+  output = if @is_identity {
+    proof reads_as_itself(@comparison, @steps, @root(), value)
+    value
+  } else {
+    run(@comparison, @steps, value)
+  }
+
   proof reading_is_valid(@comparison, @root(), value, output)
   output
 }

@@ -1,6 +1,7 @@
 // Visits every pair of types that reading an old value can come to, nearest first.
 
 import ./example { Arrival, Example, can_hold, example_of, is_example, is_trail }
+import ./identity { changes_nothing, is_mirror, type_matches_itself }
 import ./plan { Plan, is_for, is_plan, refers_to }
 import ./rules { Comparison, Pair }
 import ./step { Step, compare, is_step }
@@ -15,6 +16,7 @@ pub fn search(take comparison: Comparison) -> Verdict {
     :breaking(example) => is_example(old comparison, example)
   }
 
+  claim if is_mirror(old comparison) { result is :compatible(plan) and plan.is_identity }
   claim terminates
 
   var trail = Map<Pair, Arrival?>(), steps = Map<Pair, Step>(), done: Size = 0
@@ -29,11 +31,18 @@ pub fn search(take comparison: Comparison) -> Verdict {
       }
     }
 
+    invariant if is_mirror(comparison) {
+      (every pair, _ in trail { pair.older == pair.newer })
+        and every _, step in steps { changes_nothing(step) }
+    }
+
     decreases comparison.older.nodes.size * comparison.newer.nodes.size - done
 
     proof pairs_are_finite(comparison, trail)
     next = copy trail.key_at(done)
-    match compare(comparison, next) {
+    outcome = compare(comparison, next)
+    proof type_matches_itself(comparison, next, outcome)
+    match take outcome {
       :trouble(trouble) => return :breaking(example_of(comparison, trail, done, trouble))
       :step(found) => {
         visit_children(comparison, edit trail, done, found)
@@ -78,13 +87,14 @@ fn visit_children(
   claim is_trail(comparison, trail) and are_pairs(comparison, trail)
   claim extends(trail, old trail)
   claim every child: Pair {
-    if refers_to(step, child) { trail.has(child) }
+    trail.has(child) == ((old trail).has(child) or refers_to(step, child))
   }
 
   links = links_of(step, proof_only(comparison), proof_only(trail.key_at(parent)))
   for at, link in links {
     invariant is_trail(comparison, trail) and are_pairs(comparison, trail)
     invariant extends(trail, old trail)
+    invariant every pair, _ in trail { (old trail).has(pair) or refers_to(step, pair) }
     invariant every earlier in links[..at] { trail.has(earlier.child) }
 
     if not trail.has(link.child) { trail[link.child] = Arrival { parent, part: link.part } }
@@ -102,7 +112,9 @@ data Link { part: Part, child: Pair }
 fn links_of(step: Step, comparison: ProofOnly<Comparison>, pair: ProofOnly<Pair>) -> List<Link> {
   proved require is_step(comparison, pair, step)
   claim every link in result {
-    comparison.has(link.child) and can_hold(comparison, pair, link.part, link.child)
+    refers_to(step, link.child)
+      and comparison.has(link.child)
+      and can_hold(comparison, pair, link.part, link.child)
   }
 
   claim every child: Pair {

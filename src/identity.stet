@@ -1,0 +1,85 @@
+// Recognizes a plan that changes nothing, and proves that identical schemas always get one.
+
+import ./graph { aliases_are_not_names, is_valid }
+import ./plan { is_plan, refers_to }
+import ./rules { Comparison, Pair, sources_of }
+import ./samples { valid_value_has_sample }
+import ./step { Outcome, Step, is_outcome, is_step, reads_field }
+import ./value { Value }
+
+// The step itself changes nothing, though its children's steps may.
+pub fn changes_nothing(step: Step) -> Bool {
+  match step {
+    :keep | :list(_) | :no_values => true
+    :widen(_, _) => false
+    :record(record) => record.dropped.is_empty()
+      and record.fields.all((name, field) => field is :convert(source, _) and source == name)
+    :variant(cases) => cases.all((name, case) => case.new_name == name)
+  }
+}
+
+// If no step changes anything, the rules read each value as itself, so it needn't be rebuilt.
+pub proof fn reads_as_itself(
+  comparison: Comparison,
+  steps: Map<Pair, Step>,
+  pair: Pair,
+  value: Value,
+) {
+  require is_plan(comparison, steps), every _, step in steps { changes_nothing(step) }
+  require steps.has(pair), is_valid(comparison.older.nodes, pair.older, value)
+  claim comparison.reads_as(pair, value, value)
+
+  older = comparison.older
+  prove is_step(comparison, pair, steps[pair]) and changes_nothing(steps[pair])
+  valid_value_has_sample(older.nodes, older.samples, pair.older, value)
+  match (older.nodes[pair.older], steps[pair], value) {
+    (_, :list(child), :list(items)) => {
+      prove refers_to(steps[pair], child)
+      prove every item in items { comparison.reads_as(child, item, item) } by {
+        reads_as_itself(comparison, steps, child, item)
+      }
+    }
+    (_, :record(record), :record(entries)) => {
+      prove every name, _ in entries {
+        reads_field(record.fields, name) and record.fields.has(name)
+      }
+
+      prove every name, field in record.fields {
+        field is :convert(_, child)
+          and entries.get(name) is some(entry)
+          and comparison.reads_as(child, entry, entry)
+      } by {
+        if field is :convert(_, child) {
+          prove refers_to(steps[pair], child)
+          reads_as_itself(comparison, steps, child, entries[name])
+        }
+      }
+    }
+    (:variant(old_cases), :variant(cases), :case(name, payload)) => {
+      valid_value_has_sample(older.nodes, older.samples, old_cases.payloads[name], payload)
+      prove refers_to(steps[pair], cases[name].payload)
+      reads_as_itself(comparison, steps, cases[name].payload, payload)
+    }
+    else => {}
+  }
+}
+
+pub spec fn is_mirror(comparison: Comparison) -> Bool {
+  identical(comparison.older, comparison.newer)
+}
+
+// Comparing a type with itself gives a step that changes nothing, and only leads to more such
+// pairs.
+pub proof fn type_matches_itself(comparison: Comparison, pair: Pair, outcome: Outcome) {
+  require is_outcome(comparison, pair, outcome)
+  claim if is_mirror(comparison) and pair.older == pair.newer {
+    outcome is :step(step) and changes_nothing(step) and every child: Pair {
+      if refers_to(step, child) { child.older == child.newer }
+    }
+  }
+
+  if is_mirror(comparison) and comparison.older.nodes[pair.older] is :record(fields) {
+    prove aliases_are_not_names(comparison.older.nodes[pair.older])
+    prove every name, field in fields { sources_of(name, field, fields) == [name] }
+  }
+}

@@ -3,6 +3,7 @@
 
 pub module
 
+import ./src/changes
 import ./src/description
 import ./src/example
 import ./src/graph
@@ -49,6 +50,8 @@ pub type Verdict = search.Verdict
 pub type Example = example.Example
 pub type Reason = step.Reason
 pub type Plan = plan.Plan
+pub type Change = changes.Change
+pub type Action = changes.Action
 pub type Pair = rules.Pair
 pub type Step = step.Step
 pub type RecordStep = step.RecordStep

@@ -1,5 +1,6 @@
 // A conversion plan: a step for each pair of types that a conversion can come to.
 
+import ./changes { Change, changes_of }
 import ./convert { run }
 import ./graph { InvalidValue }
 import ./identity { changes_nothing, reads_as_itself }
@@ -71,3 +72,6 @@ pub fn Plan.convert(self, value: Value) -> Value fails InvalidValue {
   proof reading_is_valid(@comparison, @root(), value, output)
   output
 }
+
+// What the plan does to values, starting nearest the root. It's empty for an identity.
+pub fn Plan.changes(self) -> List<Change> { changes_of(self) }

@@ -73,6 +73,14 @@ pub fn widened(value: Value, target: Primitive) -> Value {
   }
 }
 
+// The harm that a widening must never do: two different old values becoming one new value. The
+// prover can't follow a conversion to a float, so those are left to the tests.
+pub proof fn widening_merges_nothing(source: Primitive, target: Primitive, a: Value, b: Value) {
+  require source.widens_to(target), source.holds(a), source.holds(b)
+  require target is not (:float32 | :float64)
+  claim if identical(widened(a, target), widened(b, target)) { identical(a, b) }
+}
+
 pub proof fn widened_value_is_valid(source: Primitive, target: Primitive, value: Value) {
   require source.widens_to(target), source.holds(value)
   claim target.holds(widened(value, target))

@@ -11,7 +11,11 @@ pub data Comparison { older: Schema, newer: Schema, widenings: Widenings }
 // A type of the old schema, and the type of the new one that it's read as.
 pub data Pair { older: TypeId, newer: TypeId }
 
-pub fn Comparison.root(self) -> Pair { Pair { older: @older.root, newer: @newer.root } }
+pub fn Comparison.root(self) -> Pair {
+  claim result.older == @older.root and result.newer == @newer.root
+
+  Pair { older: @older.root, newer: @newer.root }
+}
 
 pub spec fn Comparison.has(self, pair: Pair) -> Bool {
   pair.older < @older.nodes.size and pair.newer < @newer.nodes.size

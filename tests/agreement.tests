@@ -1,0 +1,140 @@
+// Compares the package with the model, on random schemas and random revisions of them.
+
+import evolution { Case, Definition, Field, Primitive, Schema, Type, Value, Widenings, check }
+import random { Rng }
+import ./model { Description, Reader, permitted }
+
+// With so few names, recursion, clashes and types with no values all turn up often.
+const type_names: List<Text> = ["A", "B", "C"]
+const member_names: List<Text> = ["a", "b", "c", "d", "e"]
+const primitives: List<Primitive> = [:int8, :int16, :float32]
+
+fn pick<T: Copy + Owned>(edit rng: Rng, choices: [T]) -> T { choices[rng.below(choices.size)] }
+
+// Usually distinct, so that most schemas are well formed.
+fn random_names(edit rng: Rng) -> List<Text> {
+  var names = member_names[..3].filter(_ => rng.below(2) == 0)
+  if rng.below(50) == 0 { names.push(pick(edit rng, member_names)) }
+  names
+}
+
+fn random_type(edit rng: Rng, depth: Int) -> Type {
+  match rng.below(if depth == 0 { 2 } else { 8 }) {
+    0 => :primitive(pick(edit rng, primitives))
+    1 => :named(if rng.below(200) == 0 { "Unknown" } else { pick(edit rng, type_names) })
+    2 => :list(random_type(edit rng, depth - 1))
+    3 | 4 => :record(random_names(edit rng)
+      .map(name => { Field { name, type: random_type(edit rng, depth - 1) } }))
+    else => :variant(random_names(edit rng)
+      .map(name => { Case { name, payload: random_type(edit rng, depth - 1) } }))
+  }
+}
+
+fn random_description(edit rng: Rng) -> Description {
+  definitions = type_names.map(name => Definition { name, type: random_type(edit rng, 2) })
+  Description { root: random_type(edit rng, 2), definitions }
+}
+
+// Sometimes renames a member, usually leaving its old name as an alias.
+fn revised_names(edit rng: Rng, name: Text) -> (Text, List<Text>) {
+  match rng.below(24) {
+    0 => (pick(edit rng, member_names), [])
+    1 => (name, [pick(edit rng, member_names)])
+    2 | 3 | 4 => (pick(edit rng, member_names[3..]), [name])
+    else => (name, [])
+  }
+}
+
+fn revised(edit rng: Rng, type: Type) -> Type {
+  if rng.below(20) == 0 { return random_type(edit rng, 1) }
+  match type {
+    :primitive(kept) =>
+      :primitive(if rng.below(4) == 0 { pick(edit rng, primitives) } else { kept })
+    :named(_) => type
+    :list(item) => :list(revised(edit rng, item))
+    :record(fields) => {
+      var revision = fields.filter(_ => rng.below(6) > 0).map(field => {
+        (name, aliases) = revised_names(edit rng, field.name)
+        Field { name, aliases, type: revised(edit rng, field.type) }
+      })
+
+      if rng.below(3) == 0 {
+        default = pick(edit rng, [some(Value.int(7)), Value.int(7), Value.int(200), none])
+        aliases = member_names[..3].filter(_ => rng.below(4) == 0)
+        revision.insert(0, Field { name: "f", type: :primitive(:int8), default, aliases })
+      }
+
+      :record(revision)
+    }
+    :variant(cases) => :variant(cases.filter(_ => rng.below(10) > 0).map(case => {
+      (name, aliases) = revised_names(edit rng, case.name)
+      Case { name, aliases, payload: revised(edit rng, case.payload) }
+    }))
+  }
+}
+
+fn revision_of(edit rng: Rng, older: Description) -> Description {
+  definitions = older.definitions.reversed().map(definition => {
+    Definition { name: definition.name, type: revised(edit rng, definition.type) }
+  })
+
+  Description { root: revised(edit rng, older.root), definitions }
+}
+
+type Ending = malformed | no_values | identity | converting | breaking
+
+fn schema_of(description: Description) -> Schema? {
+  schema: Schema? = Schema.new(description.root, description.definitions) catch _ { none }
+  expect (schema is not none) == description.is_well_formed()
+  schema
+}
+
+fn compare_with_model(seed: u64) -> Ending {
+  var rng = random.new(seed)
+  older = random_description(edit rng)
+  newer = revision_of(edit rng, older)
+  old_schema = schema_of(older) else return :malformed
+  new_schema = schema_of(newer) else return :malformed
+  values = older.values(older.root, 7)
+  for value in values {
+    is_accepted = {
+      new_schema.validate(value)
+      true
+    } catch _ {
+      false
+    }
+
+    expect is_accepted == newer.holds(newer.root, value)
+  }
+
+  var reader = Reader { older, newer }
+  match check(old_schema, new_schema, Widenings.of(permitted)) {
+    :breaking(example) => {
+      expect older.holds(older.root, example.value)
+      expect reader.read_whole(example.value) is none and reader.troubles.has(example.path)
+      :breaking
+    }
+    :compatible(plan) => {
+      for value in values {
+        output = plan.convert(value)
+        expect reader.read_whole(value) == output and newer.holds(newer.root, output)
+      }
+
+      expect plan.is_identity == plan.changes().is_empty()
+      if values.is_empty() {
+        :no_values
+      } else if plan.is_identity {
+        :identity
+      } else {
+        :converting
+      }
+    }
+  }
+}
+
+test "the package agrees with the model" (seed: u64) { _ = compare_with_model(seed) }
+
+test "the random schemas reach every ending often" {
+  endings = List.filled_by(3000, seed => compare_with_model(u64(seed)))
+  for ending in Ending.all { expect endings.count(reached => reached == ending) >= 100 }
+}

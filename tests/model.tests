@@ -1,0 +1,150 @@
+// A slow and plain version of the rules, written on descriptions. It calls none of the package's
+// logic, so it also checks what the proofs start from: the graph that a description becomes.
+
+import evolution { Definition, Part, Primitive, Type, Value }
+
+pub data Description { root: Type, definitions: List<Definition> }
+
+// The model's widenings. int8 to float32 is lossless too, but isn't permitted.
+pub const permitted: List<(Primitive, Primitive)> = [(:int8, :int16), (:int16, :float32)]
+
+// Follows names to a type that isn't one, and returns none if there is none.
+fn Description.shape(self, type: Type) -> Type? {
+  var found = copy type
+  for _ in 0..=@definitions.size {
+    :named(name) = found else return found
+    found = (try @definitions.first_where(definition => definition.name == name)).type
+  }
+
+  none
+}
+
+pub fn Description.is_well_formed(self) -> Bool {
+  types = [@root] + @definitions.map(definition => definition.type)
+  Set.of(@definitions.map(definition => definition.name)).size == @definitions.size
+    and types.all(type => @is_sound(type))
+}
+
+fn Description.is_sound(self, type: Type) -> Bool {
+  match type {
+    :primitive(_) => true
+    :named(_) => @shape(type) is not none
+    :list(item) => @is_sound(item)
+    :record(fields) => are_apart(fields.map(field => [field.name] + field.aliases))
+      and fields.all(field => {
+        @is_sound(field.type)
+          and (field.default.map(default => @holds(field.type, default)) else true)
+      })
+    :variant(cases) => are_apart(cases.map(case => [case.name] + case.aliases))
+      and cases.all(case => @is_sound(case.payload))
+  }
+}
+
+fn are_apart(members: [List<Text>]) -> Bool {
+  members.all(names => members.count(other => other.any(name => names.has(name))) == 1)
+}
+
+pub fn Description.holds(self, type: Type, value: Value) -> Bool {
+  shape = @shape(type) else return false
+  match (shape, value) {
+    (:primitive(:int8), :int(number)) => -128 <= number <= 127
+    (:primitive(:int16), :int(number)) => -32_768 <= number <= 32_767
+    (:primitive(:float32), :float32(_)) => true
+    (:list(item_type), :list(items)) => items.all(item => @holds(item_type, item))
+    (:record(fields), :record(entries)) => entries.size == fields.size
+      and fields.all(field => entries.get(field.name) is some(entry) and @holds(field.type, entry))
+    (:variant(cases), :case(name, payload)) =>
+      cases.any(case => case.name == name and @holds(case.payload, payload))
+    else => false
+  }
+}
+
+// Values of the type that are no deeper than `depth`. Between them they use every part of the type
+// that so shallow a value can, since each field of a record is varied in turn.
+pub fn Description.values(self, type: Type, depth: Int) -> List<Value> {
+  shape = @shape(type) else return []
+  if depth == 0 { return [] }
+  match shape {
+    :primitive(:int8) => [:int(-128)]
+    :primitive(:int16) => [:int(32_767)]
+    :primitive(_) => [:float32(0.5)]
+    :list(item_type) => {
+      items = @values(item_type, depth - 1)
+      [Value.list_of([]), Value.list_of(items)]
+    }
+    :variant(cases) => cases.flat_map(case => {
+      @values(case.payload, depth - 1).map(payload => Value.case_of(case.name, payload))
+    })
+    :record(fields) => {
+      choices = fields.map(field => @values(field.type, depth - 1))
+      if choices.any(values => values.is_empty()) { return [] }
+      count = choices.map(values => values.size).max() else 1
+      List.filled_by(count, pick => Value.record_of(List.filled_by(fields.size, at => {
+        (fields[at].name, choices[at][pick % choices[at].size])
+      })))
+    }
+    :named(_) => panic("a shape is never a name")
+  }
+}
+
+// Reads old values as new ones, and notes the path of each part that can't be read.
+pub data Reader { older: Description, newer: Description, troubles: List<List<Part>> = [] }
+
+pub fn Reader.read_whole(edit self, value: Value) -> Value? {
+  output = @read(@older.root, @newer.root, value, [])
+  if @troubles.is_empty() { output } else { none }
+}
+
+fn Reader.give_up(edit self, path: [Part]) -> Value {
+  @troubles.push(path)
+  :text("unreadable")
+}
+
+fn Reader.read(edit self, old_type: Type, new_type: Type, value: Value, path: List<Part>) -> Value {
+  match (@older.shape(old_type), @newer.shape(new_type), value) {
+    (some(:primitive(older)), some(:primitive(newer)), _) => {
+      if older != newer and not permitted.has((older, newer)) { return @give_up(path) }
+      if newer is :float32 and value is :int(number) { :float32(F32(number)) } else { value }
+    }
+    (some(:list(older)), some(:list(newer)), :list(items)) => {
+      var outputs = List<Value>()
+      for at, item in items.value { outputs.push(@read(older, newer, item, path + [:item(at)])) }
+      Value.list_of(outputs)
+    }
+    (some(:record(older)), some(:record(newer)), :record(entries)) => {
+      var outputs = List<(Text, Value)>()
+      for field in newer {
+        sources =
+          older.filter(source => source.name == field.name or field.aliases.has(source.name))
+        outputs.push(
+          (
+            field.name,
+            match (sources, field.default) {
+              ([], some(default)) => default
+              ([source], _) => @read(
+                source.type,
+                field.type,
+                entries.value[source.name],
+                path + [:field(source.name)],
+              )
+              else => @give_up(path)
+            },
+          )
+        )
+      }
+
+      Value.record_of(outputs)
+    }
+    (some(:variant(older)), some(:variant(newer)), :case(name, payload)) => {
+      source = older.first_where(case => case.name == name) else panic("the value is valid")
+      [target] =
+        newer.filter(case => case.name == name or case.aliases.has(name)) else return @give_up(path)
+
+      Value.case_of(
+        target.name,
+        @read(source.payload, target.payload, payload, path + [:case(name)]),
+      )
+    }
+    else => @give_up(path)
+  }
+}

@@ -1,0 +1,108 @@
+// Runs the built package on schemas and values that are long, wide, deep or exponential. Anything
+// that recursed, or took quadratic time, would crash or stall here.
+
+import evolution { Case, Definition, Example, Field, Plan, Schema, Type, Value, Widenings, check }
+
+const size = 200_000
+const small: Type = :primitive(:int8)
+const large: Type = :primitive(:int64)
+
+fn plan_for(older: Schema, newer: Schema) -> Plan {
+  :compatible(plan) = check(older, newer, Widenings.all_lossless()) else panic("expected a plan")
+  plan
+}
+
+fn example_for(older: Schema, newer: Schema) -> Example {
+  :breaking(example) = check(older, newer) else panic("expected an example")
+  example
+}
+
+// Each type is a record that holds the next one under all of `names`, and the last is `end`.
+fn ladder(count: Int, names: [Text], end: Type) -> Schema {
+  rungs = List.filled_by(count, at => Definition {
+    name: "T{at}",
+    type: :record(names.map(name => Field { name, type: :named("T{at + 1}") })),
+  })
+
+  Schema.new(:named("T0"), rungs + [Definition { name: "T{count}", type: end }])
+}
+
+fn long_chain() -> Bool {
+  older = ladder(size, ["next"], small)
+  newer = ladder(size, ["next"], large)
+  example = example_for(older, newer)
+  older.validate(example.value)
+  output = plan_for(older, newer).convert(example.value)
+  example.path.size == size and output.at(example.path) == :int(127)
+}
+
+// The smallest value here has 2^1000 leaves.
+fn exponential_example() -> Bool {
+  example = example_for(ladder(1000, ["a", "b"], large), ladder(1000, ["a", "b"], small))
+  example.value.at(example.path) == :int(Int.min_value()) and "{example}".size < 3000
+}
+
+fn deep_nesting() -> Bool {
+  var older = copy small, newer = copy large
+  for _ in 0..size {
+    older =
+      :record([Field { name: "a", type: :variant([Case { name: "b", payload: :list(older) }]) }])
+    newer =
+      :record([Field { name: "a", type: :variant([Case { name: "b", payload: :list(newer) }]) }])
+  }
+
+  plan_for(Schema.new(older), Schema.new(newer)).changes().size == 1
+}
+
+fn many_synonyms() -> Bool {
+  names = List.filled_by(size, at => Definition { name: "T{at}", type: :named("T{at + 1}") })
+  Schema.new(:named("T0"), names + [Definition { name: "T{size}", type: small }]).sample()
+    == :int(0)
+}
+
+fn wide_types() -> Bool {
+  old_fields = List.filled_by(size, at => Field { name: "a{at}", type: small })
+  new_fields = List.filled_by(size, at => Field { name: "b{at}", type: small, aliases: ["a{at}"] })
+  old_cases = List.filled_by(size, at => Case { name: "a{at}" })
+  new_cases = List.filled_by(size, at => Case { name: "b{at}", aliases: ["a{at}"] })
+  older = Schema.new(:record(old_fields + [Field { name: "kind", type: :variant(old_cases) }]))
+  newer = Schema.new(:record(new_fields + [Field { name: "kind", type: :variant(new_cases) }]))
+  plan = plan_for(older, newer)
+  newer.validate(plan.convert(older.sample() else panic("it has values")))
+  plan.changes().size == 2 * size
+}
+
+fn cycle(count: Int) -> Schema {
+  Schema.new(
+    :named("T0"),
+    List.filled_by(count, at => {
+      Definition { name: "T{at}", type: :list(:named("T{(at + 1) % count}")) }
+    }),
+  )
+}
+
+// The worst case: each old type meets each new one.
+fn coprime_cycles() -> Bool { plan_for(cycle(1000), cycle(1001)).steps.size == 1_001_000 }
+
+fn long_list() -> Bool {
+  older = Schema.new(:list(:record([Field { name: "a", type: small }])))
+  newer = Schema.new(:list(:record([Field { name: "b", type: large, aliases: ["a"] }])))
+  rows = List.filled_by(1_000_000, at => Value.record_of([("a", :int(at % 100))]))
+  plan_for(older, newer).convert(Value.list_of(rows)).at([:item(999_999), :field("b")]) == :int(99)
+}
+
+fn run<E>(name: Str, passes: fn() -> Bool fails E) {
+  start = Clock.monotonic()
+  if not passes() { panic("a large case gave the wrong answer") }
+  Console.print("{name}: {(Clock.monotonic() - start).ms()} ms")
+}
+
+fn main() {
+  run("a long chain of types, and a value as deep", long_chain)
+  run("an exponential example", exponential_example)
+  run("deep nesting", deep_nesting)
+  run("many synonyms", many_synonyms)
+  run("wide records and variants", wide_types)
+  run("coprime cycles", coprime_cycles)
+  run("a long list", long_list)
+}

@@ -35,6 +35,9 @@ pub fn check(older: Schema, newer: Schema, widenings: Widenings = Widenings.noth
   search.search(Comparison { older, newer, widenings })
 }
 
+// Writes a path as in `$.bag[0]:potion.strength`, where `$` is the whole value.
+pub fn path_text(path: [Part]) -> Text { value.path_text(path) }
+
 // Describing a schema.
 pub type Schema = schema.Schema
 pub type Type = description.Type

@@ -18,3 +18,17 @@
 5. A type with no finite values never causes a false alarm.
 6. Checking always ends, even on recursive types.
 7. A malformed schema is refused, and an ambiguous alias is never settled by a guess.
+
+## Other rules
+- Primitives are compared by type and not by value: `int32` to `int8` breaks even for data that
+  happens to be small. The example holds a value that the new type would lose, where there is one.
+- Widenings don't chain. Permitting `int8` to `int16` and `int16` to `int32` doesn't permit `int8` to
+  `int32`.
+- Only the new schema's aliases and defaults count. A default never stands in for an old field of
+  the wrong type, or for one that's missing from a value.
+- An alias can't be a sibling's name, so two fields can't swap names in one revision. An alias that
+  is repeated, or is the member's own name, is ignored.
+- A definition that the root doesn't use still has to be well formed, but isn't compared.
+- If several things would break, the example shows one that's nearest the root.
+- A converted record has its fields in the new schema's order, unless the plan is an identity.
+- `Value.record_of` panics if it's given one name twice.

@@ -198,10 +198,6 @@ proof fn step_applies(comparison: Comparison, steps: Map<Pair, Step>, job: Job, 
 
   older = comparison.older
   valid_value_has_sample(older.nodes, older.samples, job.pair.older, job.value)
-  if older.nodes[job.pair.older] is :variant(cases) and job.value is :case(name, payload) {
-    valid_value_has_sample(older.nodes, older.samples, cases.payloads[name], payload)
-  }
 
   weight_of_record(job.value)
-  if source_at(step, job.value, at) is some(:job(child)) { prove refers_to(step, child.pair) }
 }

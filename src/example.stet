@@ -116,6 +116,7 @@ pub fn example_of(
   proof trouble_is_unreadable(comparison, trail.key_at(start), trouble.value, trouble.reason)
   var value = copy trouble.value, upward = List<Part>(), at = start
   while trail.value_at(at) is some(arrival) {
+    // The value so far is an example for the pair that the walk has got up to.
     invariant at < trail.size
     invariant breaks(comparison, trail.key_at(at), value, upward.reversed(), trouble.reason)
     decreases at
@@ -132,7 +133,6 @@ pub fn example_of(
       upward.reversed(),
       trouble.reason,
     )
-    prove (upward + [arrival.part]).reversed() == [arrival.part] + upward.reversed()
 
     value = outer
     upward.push(arrival.part)
@@ -187,8 +187,4 @@ proof fn parent_breaks(
   require is_valid(comparison.older.nodes, pair.older, outer)
   require identical(outer.child(part), some(inner))
   claim breaks(comparison, pair, outer, [part] + path, reason)
-
-  prove ([part] + path)[1..] == path
-  prove leads_to_trouble(comparison, pair, outer, [part] + path, reason)
-  prove every output: Value { not comparison.reads_as(pair, outer, output) }
 }

@@ -79,7 +79,6 @@ pub proof fn type_matches_itself(comparison: Comparison, pair: Pair, outcome: Ou
   }
 
   if is_mirror(comparison) and comparison.older.nodes[pair.older] is :record(fields) {
-    prove aliases_are_not_names(comparison.older.nodes[pair.older])
     prove every name, field in fields { sources_of(name, field, fields) == [name] }
   }
 }

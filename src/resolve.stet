@@ -133,7 +133,6 @@ fn Numbering.fields_of(edit self, take fields: List<Field>, id: TypeId) -> Map<T
   var names = Names { of_type: id }, nodes = Map<Text, FieldNode>()
   for field in fields { names.add(field.name, @origins) }
   for at, field in take fields {
-    invariant @grew_from(old self)
     invariant @work_left()
       <= (old self).work_left() + (old fields)[..at].sum(done => done.type.weight())
     invariant every name, node in nodes {
@@ -168,10 +167,8 @@ fn Numbering.cases_of(edit self, take cases: List<Case>, id: TypeId) -> Cases {
   var names = Names { of_type: id }, payloads = Map<Text, TypeId>()
   for case in cases { names.add(case.name, @origins) }
   for at, case in take cases {
-    invariant @grew_from(old self)
     invariant @work_left()
       <= (old self).work_left() + (old cases)[..at].sum(done => done.payload.weight())
-    invariant every _, payload_id in payloads { payload_id < @origins.size }
 
     Case { name, payload, aliases } = take case
     _ = names.add_aliases(name, aliases, @origins)

@@ -75,9 +75,6 @@ pub proof fn reading_is_valid(comparison: Comparison, pair: Pair, value: Value, 
   claim is_valid(comparison.newer.nodes, pair.newer, output)
 
   match (comparison.older.nodes[pair.older], comparison.newer.nodes[pair.newer], value, output) {
-    (:primitive(source), :primitive(target), _, _) => if source != target {
-      widened_value_is_valid(source, target, value)
-    }
     (:list(older), :list(newer), :list(items), :list(outputs)) => {
       prove every at, item in items { is_valid(comparison.newer.nodes, newer, outputs[at]) } by {
         reading_is_valid(comparison, Pair { older, newer }, item, outputs[at])

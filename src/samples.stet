@@ -69,14 +69,15 @@ pub fn find_samples(nodes: [Node]) -> List<Sample?> {
   var ready_fields = List<Size>.filled(nodes.size, 0)
   for id, node in nodes {
     invariant every at in 0..id { is_due(queue, at) }
-    invariant every attempt in queue.items() { attempt.id < nodes.size }
 
     schedule(edit queue, [id], if node is :variant(_) { Int.max_value() } else { 0 })
   }
 
   while queue.pop(is_sooner) is some(Attempt { id, .. }) {
-    invariant all_valid(nodes, samples) and ready_fields.size == nodes.size
     invariant every attempt in queue.items() { attempt.id < nodes.size }
+
+    // The samples so far are valid, and a type without one is either due or still blocked.
+    invariant all_valid(nodes, samples) and ready_fields.size == nodes.size
     invariant every at, node in nodes { are_ready(node, ready_fields[at], samples) }
     invariant every at, node in nodes {
       samples[at] is not none or is_due(queue, at) or is_blocked(node, samples)
@@ -130,7 +131,6 @@ fn users_of(nodes: [Node]) -> List<List<TypeId>> {
 
   var users = List.filled(nodes.size, List<TypeId>())
   for user, node in nodes {
-    invariant users.size == nodes.size
     invariant every id, listed in users {
       (every other in listed { other < nodes.size }) and every other in 0..user {
         if needs(nodes[other], id) { listed.has(other) }

@@ -92,9 +92,7 @@ fn visit_children(
 
   links = links_of(step, proof_only(comparison), proof_only(trail.key_at(parent)))
   for at, link in links {
-    invariant is_trail(comparison, trail) and are_pairs(comparison, trail)
     invariant extends(trail, old trail)
-    invariant every pair, _ in trail { (old trail).has(pair) or refers_to(step, pair) }
     invariant every earlier in links[..at] { trail.has(earlier.child) }
 
     if not trail.has(link.child) { trail[link.child] = Arrival { parent, part: link.part } }

@@ -41,7 +41,39 @@ fn exact_span(primitive: Primitive) -> Span? {
   }
 }
 
+// What each primitive's name promises. It shares nothing with the table of spans, so that a slip in
+// either one is caught.
+spec fn is_of_type(value: Value, primitive: Primitive) -> Bool {
+  match primitive {
+    :bool => value is :bool(_)
+    :int8 => is_signed(value, 8)
+    :int16 => is_signed(value, 16)
+    :int32 => is_signed(value, 32)
+    :int64 => is_signed(value, 64)
+    :uint8 => is_unsigned(value, 8)
+    :uint16 => is_unsigned(value, 16)
+    :uint32 => is_unsigned(value, 32)
+    :uint64 => is_unsigned(value, 64)
+    :float32 => value is :float32(_)
+    :float64 => value is :float64(_)
+    :text => value is :text(_)
+    :bytes => value is :bytes(_)
+  }
+}
+
+spec fn is_signed(value: Value, bits: u8) -> Bool {
+  count: Int = 1 << bits
+  value is :int(number) and -count <= 2 * number < count
+}
+
+spec fn is_unsigned(value: Value, bits: u8) -> Bool {
+  count: Int = 1 << bits
+  value is :int(number) and 0 <= number < count
+}
+
 pub fn Primitive.holds(self, value: Value) -> Bool {
+  claim result == is_of_type(value, self)
+
   match value {
     :bool(_) => self is :bool
     :int(number) => integer_span(self) is some(span) and span.low <= number <= span.high

@@ -14,6 +14,24 @@ test "an integer type holds its own range and no more" {
   expect not primitive.holds(:int(low - 1)) and not primitive.holds(:int(high + 1))
 }
 
+fn holders_of(value: Value) -> Text {
+  Primitive.all.filter(primitive => primitive.holds(value)).map(holder => holder.name).join(" ")
+}
+
+test holders_of {
+  :bool(false)             => "bool"
+  :int(0)                  => "int8 int16 int32 int64 uint8 uint16 uint32 uint64"
+  :float32(0.0)            => "float32"
+  :float32(F32.nan())      => "float32"
+  :float64(0.0)            => "float64"
+  :float64(F64.infinity()) => "float64"
+  :text("")                => "text"
+  :bytes([])               => "bytes"
+  Value.list_of([])        => ""
+  Value.record_of([])      => ""
+  Value.case_of("a")       => ""
+}
+
 table wider_than(source: Primitive) -> Str {
   :int8    => "int16 int32 int64 float32 float64"
   :int16   => "int32 int64 float32 float64"

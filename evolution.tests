@@ -60,3 +60,33 @@ test "a type with no finite values hides no real alarm" {
   expect verdict(with_endless(:record([])), with_endless(:named("Endless")))
     == "\{} breaks at $: the new field next has no default"
 }
+
+// Whether the target has the same number, or the same bytes, as the value.
+fn has_counterpart(value: Value, target: Primitive) -> Bool {
+  match (value, target) {
+    (:int(number), :float32) => odd_part(number) < 1 << 24
+    (:int(number), :float64) => odd_part(number) < 1 << 53
+    (:float32(number), _) => has_counterpart(:float64(F64(number)), target)
+    (:float64(_), :float64) | (:text(_), :bytes) => true
+    (:float64(number), :float32) => number.is_nan() or F64(F32(number)) == number
+    (:float64(number), _) =>
+      number.to_int() is some(whole) and F64(whole) == number and target.holds(:int(whole))
+    (:bytes(bytes), :text) => bytes.utf8() is not none
+    else => target.holds(value)
+  }
+}
+
+// What a float's significand would have to hold.
+fn odd_part(number: i128) -> i128 {
+  var rest = max(number, -number)
+  while rest > 0 and rest % 2 == 0 { rest /= 2 }
+  rest
+}
+
+test "between any two primitives, the example is a value that would be lost, if there is one" {
+  source = each(Primitive.all)
+  for target in Primitive.all.filter(other => other != source) {
+    expect check(Schema.new(:primitive(source)), Schema.new(:primitive(target))) is :breaking(found)
+      and has_counterpart(found.value, target) == source.widens_to(target)
+  }
+}

@@ -96,6 +96,12 @@ pub fn Primitive.widens_to(self, target: Primitive) -> Bool {
 
 // Returns a value's counterpart in a type that its own type widens to.
 pub fn widened(value: Value, target: Primitive) -> Value {
+  // An integer stays the same number in a wider integer type, and text becomes its own bytes.
+  claim if target.holds(value) { identical(result, value) }
+  claim if value is :text(text) and target is :bytes {
+    result is :bytes(bytes) and bytes == text.bytes
+  }
+
   match (value, target) {
     (:int(number), :float32) => :float32(F32(number))
     (:int(number), :float64) => :float64(F64(number))
@@ -122,6 +128,10 @@ pub proof fn widened_value_is_valid(source: Primitive, target: Primitive, value:
 // shows why the change is refused.
 pub fn Primitive.hardest_for(self, target: Primitive) -> Value {
   claim @holds(result)
+
+  // That settles it between integer types. A float or bytes could still have a counterpart that's
+  // held in another way, so the tests try every pair.
+  claim @widens_to(target) or not target.holds(result)
 
   if integer_span(self) is some(span) {
     is_too_low = integer_span(target) is some(room) and span.low < room.low

@@ -90,3 +90,14 @@ test "between any two primitives, the example is a value that would be lost, if 
       and has_counterpart(found.value, target) == source.widens_to(target)
   }
 }
+
+test "a widening happens only if it's asked for" {
+  (source, target) = (each(Primitive.all), each(Primitive.all))
+  (older, newer) = (Schema.new(:primitive(source)), Schema.new(:primitive(target)))
+  expect (check(older, newer) is :compatible(_)) == (source == target)
+  if source != target and source.widens_to(target) {
+    expect check(older, newer) is :breaking(found)
+      and found.reason == :widening_not_permitted(source, target)
+    expect check(older, newer, Widenings.of([(source, target)])) is :compatible(_)
+  }
+}

@@ -176,7 +176,13 @@ pub fn Widenings.of(pairs: [(Primitive, Primitive)]) -> Widenings fails LossyWid
   Widenings { permitted: pairs.map(((source, target)) => Widening { source, target }) }
 }
 
-pub fn Widenings.nothing() -> Widenings { Widenings { permitted: [] } }
+pub fn Widenings.nothing() -> Widenings {
+  claim every source: Primitive {
+    every target: Primitive { not result.permits(source, target) }
+  }
+
+  Widenings { permitted: [] }
+}
 
 pub fn Widenings.all_lossless() -> Widenings {
   pairs = Primitive.all.flat_map(source => Primitive.all.map(target => Widening { source, target }))

@@ -20,6 +20,11 @@ pub fn Value.list_of(take items: List<Value>) -> Value { :list(Frozen.of(items))
 
 // The order of the fields doesn't matter. To name one twice is a mistake, and panics.
 pub fn Value.record_of(take fields: List<(Text, Value)>) -> Value {
+  // No field is lost, and none is made up.
+  claim result is :record(entries)
+    and entries.size == fields.size
+    and every field in fields { identical(entries.get(field.0), some(field.1)) }
+
   count = fields.size
   by_name = Map.of_pairs(fields)
   if by_name.size != count { panic("a record can't have two fields with the same name") }

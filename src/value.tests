@@ -1,3 +1,6 @@
+import sim
+import tasks
+
 fn player() -> Value {
   Value.record_of([
     ("name", :text("Ann \"A\"")),
@@ -25,4 +28,14 @@ test "a path leads to a part of a value, or to nothing" {
 test "records are equal whatever the order of their fields" {
   expect Value.record_of([("a", :int(1)), ("b", :int(2))])
     == Value.record_of([("b", :int(2)), ("a", :int(1))])
+}
+
+test "a record that names a field twice panics, even if the two agree" {
+  second: Value = :int(each(1, 2))
+  sim.allow_panics(1)
+  expect tasks.isolated(() => Value.record_of([
+    ("a", :int(1)),
+    ("b", :int(0)),
+    ("a", second),
+  ])) fails tasks.StopReport { .. }
 }

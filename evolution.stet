@@ -28,9 +28,9 @@ pub fn check(older: Schema, newer: Schema, widenings: Widenings = Widenings.noth
   // Identical schemas get a plan that changes nothing.
   claim if identical(older, newer) { result is :compatible(found) and found.is_identity }
 
-  // It always answers. Only a lookup by position in the search's own Map is left to its guard.
+  // It always answers.
   claim terminates
-  claim never panics except [prelude.Map.key_at]
+  claim never panics
 
   search.search(Comparison { older, newer, widenings })
 }

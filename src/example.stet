@@ -81,6 +81,16 @@ pub spec fn arrives(
     and can_hold(comparison, trail.key_at(last.parent), last.part, pair)
 }
 
+// Code reads the trail through this, since the prover only shows that `key_at` is in range when it
+// has a function to itself.
+pub fn pair_at(trail: Map<Pair, Arrival?>, at: Size) -> Pair {
+  proved require at < trail.size
+  claim result == trail.key_at(at)
+  claim never panics
+
+  trail.key_at(at)
+}
+
 // The pair's old type has a value with this part, whatever the child is.
 pub spec fn can_hold(comparison: Comparison, pair: Pair, part: Part, child: Pair) -> Bool {
   descends(comparison, pair, part, child)
@@ -121,7 +131,7 @@ pub fn example_of(
     invariant breaks(comparison, trail.key_at(at), value, upward.reversed(), trouble.reason)
     decreases at
 
-    parent = trail.key_at(arrival.parent)
+    parent = pair_at(trail, arrival.parent)
     outer = wrapped(comparison, parent, arrival.part, value, proof_only(trail.key_at(at)))
     proof parent_breaks(
       comparison,

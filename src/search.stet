@@ -1,6 +1,6 @@
 // Visits every pair of types that reading an old value can come to, nearest first.
 
-import ./example { Arrival, Example, can_hold, example_of, is_example, is_trail }
+import ./example { Arrival, Example, can_hold, example_of, is_example, is_trail, pair_at }
 import ./identity { changes_nothing, is_mirror, type_matches_itself }
 import ./plan { Plan, is_for, is_plan, refers_to }
 import ./rules { Comparison, Pair }
@@ -18,6 +18,7 @@ pub fn search(take comparison: Comparison) -> Verdict {
 
   claim if is_mirror(old comparison) { result is :compatible(plan) and plan.is_identity }
   claim terminates
+  claim never panics
 
   var trail = Map<Pair, Arrival?>(), steps = Map<Pair, Step>(), done: Size = 0
   trail[comparison.root()] = none
@@ -39,7 +40,7 @@ pub fn search(take comparison: Comparison) -> Verdict {
     decreases comparison.older.nodes.size * comparison.newer.nodes.size - done
 
     proof pairs_are_finite(comparison, trail)
-    next = copy trail.key_at(done)
+    next = pair_at(trail, done)
     outcome = compare(comparison, next)
     proof type_matches_itself(comparison, next, outcome)
     match take outcome {

@@ -7,6 +7,7 @@ import ./src/changes
 import ./src/description
 import ./src/example
 import ./src/graph
+import ./src/nearest
 import ./src/plan
 import ./src/primitive
 import ./src/rules { Comparison }
@@ -24,6 +25,9 @@ pub fn check(older: Schema, newer: Schema, widenings: Widenings = Widenings.noth
 
   // An example is valid under the old schema and unreadable under the new, at its path.
   claim if result is :breaking(found) { example.is_example(comparison, found) }
+
+  // No other example has a shorter path.
+  claim if result is :breaking(found) { nearest.is_nearest(comparison, found) }
 
   // Identical schemas get a plan that changes nothing.
   claim if identical(older, newer) { result is :compatible(found) and found.is_identity }

@@ -21,6 +21,16 @@ test "an example is a whole value, with the path to the trouble in the old names
     == `{name: "", bag: [gold(-2147483648)]} breaks at $.bag[0]:gold: int32 can't be read as int8`
 }
 
+fn shallow_between_deep(item: Type) -> Schema {
+  deep: Type = :list(:list(item))
+  Schema.new(:record([field("a", deep), field("m", :list(item)), field("z", deep)]))
+}
+
+test "of several things that would break, the example shows one nearest the root" {
+  expect verdict(shallow_between_deep(text), shallow_between_deep(int8))
+    == `{a: [], m: ["a"], z: []} breaks at $.m[0]: text can't be read as int8`
+}
+
 test "recursive types are compared by their shape, whatever they're called" {
   expect verdict(chain_of(int8), Schema.new(:named("L"), [chain("L", int32)])) == "compatible"
   expect verdict(chain_of(int8), chain_of(text))

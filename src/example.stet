@@ -59,7 +59,12 @@ pub spec fn descends(comparison: Comparison, pair: Pair, part: Part, child: Pair
 }
 
 // How the search first came to a pair: through this part of the pair at position `parent`.
-pub data Arrival { parent: Size, part: Part }
+pub data Arrival { parent: Size, part: Part, depth: ProofOnly<Int> }
+
+// The length of the path by which the search came to a pair.
+pub spec fn depth_of(arrival: Arrival?) -> Int {
+  if arrival is some(last) { last.depth } else { 0 }
+}
 
 // The pairs that a search has come to, in order. Only the root has no Arrival.
 pub spec fn is_trail(comparison: Comparison, trail: Map<Pair, Arrival?>) -> Bool {
@@ -78,6 +83,8 @@ pub spec fn arrives(
   last = arrival else return pair == comparison.root()
   last.parent < at
     and last.parent < trail.size
+    and 0 < last.depth <= at
+    and last.depth == depth_of(trail.value_at(last.parent)) + 1
     and can_hold(comparison, trail.key_at(last.parent), last.part, pair)
 }
 
@@ -122,6 +129,7 @@ pub fn example_of(
   proved require is_valid(comparison.older.nodes, trail.key_at(start).older, trouble.value)
   proved require is_trouble(comparison, trail.key_at(start), trouble.value, trouble.reason)
   claim is_example(comparison, result)
+  claim result.path.size == depth_of(trail.value_at(start))
 
   proof trouble_is_unreadable(comparison, trail.key_at(start), trouble.value, trouble.reason)
   var value = copy trouble.value, upward = List<Part>(), at = start
@@ -129,6 +137,7 @@ pub fn example_of(
     // The value so far is an example for the pair that the walk has got up to.
     invariant at < trail.size
     invariant breaks(comparison, trail.key_at(at), value, upward.reversed(), trouble.reason)
+    invariant upward.size + depth_of(trail.value_at(at)) == depth_of(trail.value_at(start))
     decreases at
 
     parent = pair_at(trail, arrival.parent)

@@ -1,7 +1,10 @@
 // Visits every pair of types that reading an old value can come to, nearest first.
 
-import ./example { Arrival, Example, can_hold, example_of, is_example, is_trail, pair_at }
+import ./example { Arrival, Example, can_hold, depth_of, example_of, is_example, is_trail, pair_at }
 import ./identity { changes_nothing, is_mirror, type_matches_itself }
+import ./nearest {
+  has_no_shortcuts, is_breadth_first, is_nearest, is_within, nothing_breaks_sooner,
+}
 import ./plan { Plan, is_for, is_plan, refers_to }
 import ./rules { Comparison, Pair }
 import ./step { Step, compare, is_step }
@@ -13,7 +16,8 @@ pub type Verdict = compatible(Plan) | breaking(Example)
 pub fn search(take comparison: Comparison) -> Verdict {
   claim match result {
     :compatible(plan) => is_for(plan, old comparison)
-    :breaking(example) => is_example(old comparison, example)
+    :breaking(example) =>
+      is_example(old comparison, example) and is_nearest(old comparison, example)
   }
 
   claim if is_mirror(old comparison) { result is :compatible(plan) and plan.is_identity }
@@ -23,8 +27,10 @@ pub fn search(take comparison: Comparison) -> Verdict {
   var trail = Map<Pair, Arrival?>(), steps = Map<Pair, Step>(), done: Size = 0
   trail[comparison.root()] = none
   while done < trail.size {
-    invariant done <= trail.size and trail.has(comparison.root())
+    invariant done <= trail.size and is_within(trail, comparison.root(), 0)
     invariant is_trail(comparison, trail) and are_pairs(comparison, trail)
+    invariant is_breadth_first(trail, done)
+    invariant has_no_shortcuts(trail, steps)
     invariant every at in 0..done { steps.has(trail.key_at(at)) }
     invariant every pair, step in steps {
       is_step(comparison, pair, step) and every child: Pair {
@@ -40,6 +46,7 @@ pub fn search(take comparison: Comparison) -> Verdict {
     decreases comparison.older.nodes.size * comparison.newer.nodes.size - done
 
     proof pairs_are_finite(comparison, trail)
+    proof nothing_breaks_sooner(comparison, trail, steps, done)
     next = pair_at(trail, done)
     outcome = compare(comparison, next)
     proof type_matches_itself(comparison, next, outcome)
@@ -86,23 +93,30 @@ fn visit_children(
   proved require is_trail(comparison, trail) and are_pairs(comparison, trail)
   proved require parent < trail.size and is_step(comparison, trail.key_at(parent), step)
   claim is_trail(comparison, trail) and are_pairs(comparison, trail)
-  claim extends(trail, old trail)
+  claim extends(trail, old trail, depth_of((old trail).value_at(parent)) + 1)
   claim every child: Pair {
     trail.has(child) == ((old trail).has(child) or refers_to(step, child))
   }
 
+  spec depth = depth_of(trail.value_at(parent)) + 1
   links = links_of(step, proof_only(comparison), proof_only(trail.key_at(parent)))
   for at, link in links {
-    invariant extends(trail, old trail)
+    invariant extends(trail, old trail, depth)
     invariant every earlier in links[..at] { trail.has(earlier.child) }
 
-    if not trail.has(link.child) { trail[link.child] = Arrival { parent, part: link.part } }
+    if not trail.has(link.child) {
+      trail[link.child] = Arrival { parent, part: link.part, depth: proof_only(depth) }
+    }
   }
 }
 
-spec fn extends(trail: Map<Pair, Arrival?>, before: Map<Pair, Arrival?>) -> Bool {
+// The trail has only gained pairs at its end, and those are all at this depth.
+spec fn extends(trail: Map<Pair, Arrival?>, before: Map<Pair, Arrival?>, depth: Int) -> Bool {
   trail.size >= before.size
-    and (every at in 0..before.size { trail.key_at(at) == before.key_at(at) })
+    and (every at in 0..before.size {
+      trail.key_at(at) == before.key_at(at) and identical(trail.value_at(at), before.value_at(at))
+    })
+    and (every at in before.size..trail.size { depth_of(trail.value_at(at)) == depth })
     and every pair, _ in before { trail.has(pair) }
 }
 

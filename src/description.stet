@@ -18,6 +18,9 @@ pub data Case { name: Text, payload: Type = :record([]), aliases: List<Text> = [
 
 pub data Definition { name: Text, type: Type }
 
+// All that a user passes to `Schema.new`.
+pub data Description { root: Type, definitions: List<Definition> }
+
 pub type Fault =
   | duplicate_type
   | unknown_type(Text)

@@ -1,16 +1,45 @@
 // Turns a description into a graph, by giving each type a number and resolving each name.
 
 import ./description { Case, Definition, Field, MalformedSchema, Type }
+import ./faithful {
+  are_case_aliases, are_field_nodes, are_payloads, are_same_aliases, is_faithful, is_node_of,
+  node_stays_faithful, stands_for, starts_with,
+}
 import ./graph { Cases, FieldNode, Node, TypeId, aliases_are_not_names, is_closed, refers_below }
+import ./names { definition_of, name_means_its_definition, shape_named }
 
 // Where a type was written: at the top of a description, or inside an earlier type.
 pub data Origin { parent: TypeId?, label: Text }
 
-pub data Resolved { root: TypeId, nodes: List<Node>, origins: List<Origin> }
+pub data Resolved {
+  root: TypeId,
+  nodes: List<Node>,
+  origins: List<Origin>,
+  types: ProofOnly<List<Type>>,
+}
 
 // Types are numbered as they're found, and become nodes in that order.
-type Numbering { named: Map<Text, TypeId>, origins: List<Origin>, waiting: Deque<Type> }
-  claim every _, id in @named { id < @origins.size }
+type Numbering {
+  named: Map<Text, TypeId>,
+  origins: List<Origin>,
+  waiting: Deque<Type>,
+  definitions: ProofOnly<List<Definition>>,
+  // Every type that has a number, of which the last are those that are waiting.
+  types: ProofOnly<List<Type>>,
+}
+  claim @types.size == @origins.size and ends_with(@types, @waiting.items())
+  claim are_numbered(@definitions, @types, @named)
+
+spec fn ends_with(types: [Type], last: [Type]) -> Bool {
+  last.size <= types.size
+    and every at, type in last { identical(types[types.size - last.size + at], type) }
+}
+
+spec fn are_numbered(definitions: [Definition], types: [Type], named: Map<Text, TypeId>) -> Bool {
+  every name, id in named {
+    id < types.size and identical(shape_named(definitions, name), some(types[id]))
+  }
+}
 
 pub fn resolve(take root: Type, take definitions: List<Definition>) -> Resolved {
   claim if succeeds { result.root < result.nodes.size == result.origins.size }
@@ -19,6 +48,9 @@ pub fn resolve(take root: Type, take definitions: List<Definition>) -> Resolved 
     every node in result.nodes { aliases_are_not_names(node) }
   }
 
+  // Nothing that was written is lost or misplaced.
+  claim if succeeds { is_faithful(definitions, result.types, result.nodes) }
+  claim if succeeds { stands_for(definitions, result.types, result.root, root) }
   claim terminates
 
   var numbering = number_definitions(definitions), nodes = List<Node>()
@@ -29,26 +61,50 @@ pub fn resolve(take root: Type, take definitions: List<Definition>) -> Resolved 
       refers_below(node, numbering.origins.size) and aliases_are_not_names(node)
     }
 
+    invariant identical(numbering.definitions, old definitions)
+    invariant stands_for(old definitions, numbering.types, root_id, old root)
+    invariant every id, node in nodes {
+      is_node_of(old definitions, numbering.types, node, numbering.types[id])
+    }
+
     decreases numbering.work_left()
 
-    nodes.push(numbering.node_of(type, nodes.size))
+    spec earlier: List<Type> = numbering.types
+    prove identical(earlier[nodes.size], type)
+    next = numbering.node_of(type, nodes.size)
+    prove every id, node in nodes {
+      is_node_of(old definitions, numbering.types, node, numbering.types[id])
+    } by {
+      node_stays_faithful(old definitions, earlier, numbering.types, node, earlier[id])
+    }
+
+    nodes.push(next)
   }
 
-  Resolved { root: root_id, nodes, origins: take numbering.origins }
+  Resolved { root: root_id, nodes, types: numbering.types, origins: take numbering.origins }
 }
 
 // A definition that's only another name, as in `Id = Count`, shares that type's number.
 fn number_definitions(take definitions: List<Definition>) -> Numbering {
   claim if succeeds { result.origins.size == result.waiting.size }
+  claim if succeeds { identical(result.definitions, definitions) }
 
+  spec written = definitions
   var named = Map<Text, TypeId>(), synonyms = Map<Text, Text>()
   var origins = List<Origin>(), waiting = Deque<Type>()
-  for definition in take definitions {
+  for at, definition in take definitions {
+    invariant origins.size == waiting.size
+    invariant every done in written[..at] { named.has(done.name) or synonyms.has(done.name) }
+    invariant are_numbered(written, waiting.items(), named)
+    invariant are_synonyms(written, synonyms)
+
     Definition { name, type } = take definition
     if named.has(name) or synonyms.has(name) {
       fail MalformedSchema { place: name, fault: :duplicate_type }
     }
 
+    prove identical(definition_of(written, name), some(type))
+    proof name_means_its_definition(written, name)
     if type is :named(other) {
       synonyms[name] = other
     } else {
@@ -58,14 +114,38 @@ fn number_definitions(take definitions: List<Definition>) -> Numbering {
     }
   }
 
-  for name, _ in synonyms { follow_synonyms(name, synonyms, edit named) }
-  Numbering { named, origins, waiting }
+  for name, _ in synonyms {
+    follow_synonyms(name, synonyms, edit named, proof_only(written), proof_only(waiting.items()))
+  }
+
+  types: ProofOnly<List<Type>> = proof_only(waiting.items())
+  Numbering { named, origins, waiting, definitions: proof_only(written), types }
+}
+
+spec fn are_synonyms(definitions: [Definition], synonyms: Map<Text, Text>) -> Bool {
+  every name, other in synonyms {
+    definition_of(definitions, name) is some(:named(next)) and next == other
+  }
 }
 
 // Numbers every name along the chain from `start`, so that no chain is followed twice.
-fn follow_synonyms(start: Str, synonyms: Map<Text, Text>, edit named: Map<Text, TypeId>) {
-  var chain = List<Text>(), name: Text = start
+fn follow_synonyms(
+  start: Text,
+  synonyms: Map<Text, Text>,
+  edit named: Map<Text, TypeId>,
+  definitions: ProofOnly<List<Definition>>,
+  types: ProofOnly<List<Type>>,
+) {
+  proved require are_synonyms(definitions, synonyms) and are_numbered(definitions, types, named)
+  claim are_numbered(definitions, types, named)
+
+  var chain = List<Text>(), name = copy start
   for _ in 0..=synonyms.size {
+    invariant every synonym in chain {
+      identical(shape_named(definitions, synonym), shape_named(definitions, name))
+    }
+
+    proof name_means_its_definition(definitions, name)
     if named.get(name) is some(id) {
       for synonym in take chain { named[synonym] = id }
       return
@@ -85,10 +165,13 @@ spec fn Numbering.work_left(self) -> Int { @waiting.items().sum(type => type.wei
 // Finding more types numbers each of them, and leaves it waiting.
 spec fn Numbering.grew_from(self, before: Numbering) -> Bool {
   @origins.size - before.origins.size == @waiting.size - before.waiting.size >= 0
+    and identical(@definitions, before.definitions)
+    and starts_with(@types, before.types)
 }
 
 fn Numbering.id_of(edit self, take type: Type, take origin: Origin) -> TypeId {
   claim if succeeds { result < @origins.size and @grew_from(old self) }
+  claim if succeeds { stands_for(@definitions, @types, result, type) }
   claim @work_left() <= (old self).work_left() + (old type).weight()
 
   if type is :named(name) {
@@ -96,6 +179,7 @@ fn Numbering.id_of(edit self, take type: Type, take origin: Origin) -> TypeId {
       else fail MalformedSchema { place: place_of(@origins, origin), fault: :unknown_type(name) }
   }
 
+  @types = proof_only(@types + [type])
   @origins.push(origin)
   @waiting.push_back(type)
   @origins.size - 1
@@ -107,6 +191,7 @@ fn Numbering.node_of(edit self, take type: Type, id: TypeId) -> Node {
   }
 
   claim if succeeds { @grew_from(old self) }
+  claim if succeeds { is_node_of(@definitions, @types, result, type) }
   claim if succeeds { @work_left() < (old self).work_left() + (old type).weight() }
 
   match take type {
@@ -119,6 +204,7 @@ fn Numbering.node_of(edit self, take type: Type, id: TypeId) -> Node {
 }
 
 fn Numbering.fields_of(edit self, take fields: List<Field>, id: TypeId) -> Map<Text, FieldNode> {
+  claim if succeeds { are_field_nodes(@definitions, @types, result, fields) }
   claim if succeeds { @grew_from(old self) }
   claim if succeeds {
     every _, field in result {
@@ -131,7 +217,13 @@ fn Numbering.fields_of(edit self, take fields: List<Field>, id: TypeId) -> Map<T
   }
 
   var names = Names { of_type: id }, nodes = Map<Text, FieldNode>()
-  for field in fields { names.add(field.name, @origins) }
+  for at, field in fields {
+    invariant every done in fields[..at] { names.own.has(done.name) }
+    invariant fields[..at].all_distinct(done => done.name)
+
+    names.add(field.name, @origins)
+  }
+
   for at, field in take fields {
     invariant @work_left()
       <= (old self).work_left() + (old fields)[..at].sum(done => done.type.weight())
@@ -142,8 +234,12 @@ fn Numbering.fields_of(edit self, take fields: List<Field>, id: TypeId) -> Map<T
     }
 
     invariant every each_field in old fields { names.own.has(each_field.name) }
+    invariant @grew_from(old self)
+    invariant are_field_nodes(@definitions, @types, nodes, (old fields)[..at])
+    invariant every _, owner in names.aliases { nodes.has(owner) }
 
     Field { name, type, default, aliases } = take field
+    prove not nodes.has(name)
     nodes[name] = FieldNode {
       type: @id_of(type, Origin { parent: id, label: ".{name}" }),
       aliases: names.add_aliases(name, aliases, @origins),
@@ -155,6 +251,8 @@ fn Numbering.fields_of(edit self, take fields: List<Field>, id: TypeId) -> Map<T
 }
 
 fn Numbering.cases_of(edit self, take cases: List<Case>, id: TypeId) -> Cases {
+  claim if succeeds { are_payloads(@definitions, @types, result.payloads, cases) }
+  claim if succeeds { are_case_aliases(result, cases) }
   claim if succeeds { @grew_from(old self) }
   claim if succeeds {
     every _, payload in result.payloads { payload < @origins.size }
@@ -165,10 +263,27 @@ fn Numbering.cases_of(edit self, take cases: List<Case>, id: TypeId) -> Cases {
   }
 
   var names = Names { of_type: id }, payloads = Map<Text, TypeId>()
-  for case in cases { names.add(case.name, @origins) }
+  for at, case in cases {
+    invariant every done in cases[..at] { names.own.has(done.name) }
+    invariant cases[..at].all_distinct(done => done.name)
+
+    names.add(case.name, @origins)
+  }
+
   for at, case in take cases {
     invariant @work_left()
       <= (old self).work_left() + (old cases)[..at].sum(done => done.payload.weight())
+    invariant @grew_from(old self)
+    invariant are_payloads(@definitions, @types, payloads, (old cases)[..at])
+    invariant every each_case in old cases { names.own.has(each_case.name) }
+    invariant every done in (old cases)[..at] {
+      every alias in done.aliases { alias == done.name or names.aliases.get(alias) == done.name }
+    }
+
+    invariant every alias, owner in names.aliases {
+      not names.own.has(alias)
+        and any done in (old cases)[..at] { done.name == owner and done.aliases.has(alias) }
+    }
 
     Case { name, payload, aliases } = take case
     _ = names.add_aliases(name, aliases, @origins)
@@ -195,13 +310,27 @@ fn Names.add(edit self, name: Str, origins: [Origin]) {
 
 // Returns the aliases without those that say nothing new: repeats, and the member's own name.
 fn Names.add_aliases(edit self, name: Str, aliases: [Text], origins: [Origin]) -> List<Text> {
+  proved require every _, owner in @aliases { owner != name }
   claim identical(@own, old @own)
   claim if succeeds {
     every alias in result { not @own.has(alias) }
   }
 
+  claim if succeeds { are_same_aliases(result, name, aliases) }
+  claim if succeeds { @gained(old @aliases, name, aliases) }
+
   var added = List<Text>()
-  for alias in aliases {
+  for at, alias in aliases {
+    invariant @gained(old @aliases, name, aliases[..at])
+    invariant added.all_distinct(kept => kept)
+    invariant every kept in added {
+      kept != name and aliases.has(kept) and @aliases.get(kept) == name and not @own.has(kept)
+    }
+
+    invariant every other, owner in @aliases {
+      if owner == name { added.has(other) }
+    }
+
     if alias == name or @aliases.get(alias) == name { continue }
     if @own.has(alias) or @aliases.has(alias) {
       place = place_of(origins, origins[@of_type])
@@ -213,6 +342,15 @@ fn Names.add_aliases(edit self, name: Str, aliases: [Text], origins: [Origin]) -
   }
 
   added
+}
+
+// These aliases now lead to `name`, and nothing else has changed.
+spec fn Names.gained(self, before: Map<Text, Text>, name: Str, aliases: [Text]) -> Bool {
+  (every alias in aliases { alias == name or @aliases.get(alias) == name })
+    and (every alias, owner in before { @aliases.get(alias) == owner })
+    and every alias, owner in @aliases {
+      before.get(alias) == owner or (owner == name and aliases.has(alias) and not @own.has(alias))
+    }
 }
 
 // Says where a type was written, as in `Player.bag[]:potion`.

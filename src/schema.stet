@@ -1,6 +1,7 @@
 // A schema that's known to be well formed.
 
-import ./description { Definition, MalformedSchema, Type }
+import ./description { Definition, Description, MalformedSchema, Type }
+import ./faithful { is_faithful, stands_for }
 import ./graph {
   InvalidValue, Node, TypeId, aliases_are_not_names, find_invalid, is_closed, is_valid,
 }
@@ -13,7 +14,12 @@ pub type Schema {
   internal readonly nodes: List<Node>,
   internal readonly samples: List<Sample?>,
   origins: List<Origin>,
+  // What the user wrote, and the part of it that each node was made from.
+  internal readonly description: ProofOnly<Description>,
+  internal readonly types: ProofOnly<List<Type>>,
 }
+  claim is_faithful(@description.definitions, @types, @nodes)
+  claim stands_for(@description.definitions, @types, @root, @description.root)
   claim are_samples(@nodes, @samples)
   claim @root < @nodes.size == @origins.size and is_closed(@nodes)
   claim every node in @nodes {
@@ -31,8 +37,13 @@ internal spec fn defaults_are_valid(nodes: [Node], node: Node) -> Bool {
 // the root doesn't use.
 pub fn Schema.new(take root: Type, take definitions: List<Definition> = []) -> Schema
     fails MalformedSchema {
+  claim if succeeds {
+    identical(result.description, Description { root, definitions })
+  }
+
   claim terminates
 
+  description: ProofOnly<Description> = proof_only(Description { root, definitions })
   resolved = resolve(root, definitions)
   for id, node in resolved.nodes {
     :record(fields) = node else continue
@@ -46,7 +57,14 @@ pub fn Schema.new(take root: Type, take definitions: List<Definition> = []) -> S
   }
 
   samples = find_samples(resolved.nodes)
-  Schema { root: resolved.root, nodes: resolved.nodes, samples, origins: resolved.origins }
+  Schema {
+    root: resolved.root,
+    nodes: resolved.nodes,
+    samples,
+    origins: resolved.origins,
+    description,
+    types: resolved.types,
+  }
 }
 
 pub spec fn Schema.holds(self, value: Value) -> Bool { is_valid(@nodes, @root, value) }

@@ -5,6 +5,7 @@ import ./faithful { is_faithful, stands_for }
 import ./graph {
   InvalidValue, Node, TypeId, aliases_are_not_names, find_invalid, is_closed, is_valid,
 }
+import ./meaning { graph_has_same_values, is_value_of }
 import ./resolve { Origin, Resolved, place_of, resolve }
 import ./samples { Sample, are_samples, find_samples, valid_value_has_sample }
 import ./value { Value }
@@ -67,7 +68,14 @@ pub fn Schema.new(take root: Type, take definitions: List<Definition> = []) -> S
   }
 }
 
-pub spec fn Schema.holds(self, value: Value) -> Bool { is_valid(@nodes, @root, value) }
+pub spec fn Schema.holds(self, value: Value) -> Bool {
+  // A schema has just the values that its description says.
+  claim result == is_value_of(@description.definitions, @description.root, value) by {
+    graph_has_same_values(@description.definitions, @types, @nodes, @root, @description.root, value)
+  }
+
+  is_valid(@nodes, @root, value)
+}
 
 pub fn Schema.validate(self, value: Value) fails InvalidValue {
   claim succeeds == @holds(value)

@@ -10,6 +10,7 @@ import ./src/graph
 import ./src/nearest
 import ./src/plan
 import ./src/primitive
+import ./src/reading
 import ./src/rules { Comparison }
 import ./src/schema
 import ./src/search
@@ -25,6 +26,15 @@ pub fn check(older: Schema, newer: Schema, widenings: Widenings = Widenings.noth
 
   // An example is valid under the old schema and unreadable under the new, at its path.
   claim if result is :breaking(found) { example.is_example(comparison, found) }
+
+  // The same goes for the descriptions that the user wrote: they give it no reading.
+  claim every output: Value {
+    if result is :breaking(found) { not reading.is_reading(comparison, found.value, output) }
+  } by {
+    if result is :breaking(found) {
+      reading.graphs_read_as_described(comparison, found.value, output)
+    }
+  }
 
   // No other example has a shorter path.
   claim if result is :breaking(found) { nearest.is_nearest(comparison, found) }

@@ -34,7 +34,7 @@ pub spec fn are_field_nodes(
   fields: [Field],
 ) -> Bool {
   nodes.size == fields.size and every at, field in fields {
-    nodes.key_at(at) == field.name
+    nodes.entry_list()[at].key == field.name
       and stands_for(definitions, types, nodes.value_at(at).type, field.type)
       and identical(nodes.value_at(at).default, field.default)
       and are_same_aliases(nodes.value_at(at).aliases, field.name, field.aliases)
@@ -56,7 +56,7 @@ pub spec fn are_payloads(
   cases: [Case],
 ) -> Bool {
   payloads.size == cases.size and every at, case in cases {
-    payloads.key_at(at) == case.name
+    payloads.entry_list()[at].key == case.name
       and stands_for(definitions, types, payloads.value_at(at), case.payload)
   }
 }

@@ -4,6 +4,7 @@ import ./changes { Change, changes_of }
 import ./convert { run }
 import ./graph { InvalidValue }
 import ./identity { changes_nothing, reads_as_itself }
+import ./reading { graphs_read_as_described, is_reading }
 import ./rules { Comparison, Pair, reading_is_valid }
 import ./step { Step, is_step }
 import ./value { Value }
@@ -59,6 +60,7 @@ pub fn Plan.convert(self, value: Value) -> Value fails InvalidValue {
   // What comes out is a valid new value, and is what the rules read the old one as.
   claim if succeeds { @comparison.newer.holds(result) }
   claim if succeeds { @comparison.reads_as(@root(), value, result) }
+  claim if succeeds { is_reading(@comparison, value, result) }
   claim if succeeds and @is_identity { identical(result, value) }
 
   @comparison.older.validate(value)
@@ -70,6 +72,7 @@ pub fn Plan.convert(self, value: Value) -> Value fails InvalidValue {
   }
 
   proof reading_is_valid(@comparison, @root(), value, output)
+  proof graphs_read_as_described(@comparison, value, output)
   output
 }
 

@@ -1,0 +1,251 @@
+// How an old value is read, in terms of the two descriptions that the user wrote, and a proof that
+// the rules on graphs say the same. Nothing here runs.
+
+import ./description { Case, Field, Type }
+import ./faithful {
+  are_case_aliases, are_field_nodes, are_payloads, are_same_aliases, is_node_of, stands_for,
+}
+import ./graph { Cases, FieldNode }
+import ./names { shape_of }
+import ./primitive { widened }
+import ./rules { Comparison, Pair, sources_of, target_of }
+import ./schema { Schema }
+import ./value { Value, weight_of_record }
+
+// The two descriptions say that this whole old value is read as `output`.
+pub spec fn is_reading(comparison: Comparison, value: Value, output: Value) -> Bool {
+  (older, newer) = (comparison.older.description.root, comparison.newer.description.root)
+  is_read_as(comparison, older, newer, value, output)
+}
+
+spec fn is_read_as(
+  comparison: Comparison,
+  older: Type,
+  newer: Type,
+  value: Value,
+  output: Value,
+) -> Bool {
+  decreases value.weight()
+
+  proof weight_of_record(value)
+
+  old_shape = shape_of(comparison.older.description.definitions, older) else return false
+  new_shape = shape_of(comparison.newer.description.definitions, newer) else return false
+  match (old_shape, new_shape, value, output) {
+    (:primitive(source), :primitive(target), _, _) => if source == target {
+      identical(output, value)
+    } else {
+      comparison.widenings.permits(source, target) and identical(output, widened(value, target))
+    }
+    (:list(old_item), :list(new_item), :list(items), :list(outputs)) => outputs.size == items.size
+      and every at, item in items {
+        is_read_as(comparison, old_item, new_item, item, outputs[at])
+      }
+    (:record(old_fields), :record(new_fields), :record(entries), :record(outputs)) => {
+      has_no_others = every name, _ in outputs {
+        any field in new_fields { field.name == name }
+      }
+
+      has_no_others and every field in new_fields {
+        outputs.get(field.name) is some(filled)
+          and if has_no_source(field, old_fields) {
+            identical(field.default, some(filled))
+          } else {
+            any source in old_fields {
+              is_only_source(source.name, field, old_fields)
+                and entries.get(source.name) is some(entry)
+                and is_read_as(comparison, source.type, field.type, entry, filled)
+            }
+          }
+      }
+    }
+    (
+      :variant(old_cases),
+      :variant(new_cases),
+      :case(name, payload),
+      :case(new_name, filled),
+    ) => any source in old_cases {
+      source.name == name and any target in new_cases {
+        target.name == new_name
+          and answers_to(target.name, target.aliases, name)
+          and is_read_as(comparison, source.payload, target.payload, payload, filled)
+      }
+    }
+    else => false
+  }
+}
+
+spec fn answers_to(name: Text, aliases: [Text], old_name: Text) -> Bool {
+  name == old_name or aliases.has(old_name)
+}
+
+spec fn has_no_source(field: Field, old_fields: [Field]) -> Bool {
+  every source in old_fields { not answers_to(field.name, field.aliases, source.name) }
+}
+
+spec fn is_only_source(name: Text, field: Field, old_fields: [Field]) -> Bool {
+  every source in old_fields {
+    answers_to(field.name, field.aliases, source.name) == (source.name == name)
+  }
+}
+
+// The rest of this file is the proof.
+
+pub proof fn graphs_read_as_described(comparison: Comparison, value: Value, output: Value) {
+  claim comparison.reads_as(comparison.root(), value, output)
+    == is_reading(comparison, value, output)
+
+  (older, newer) = (comparison.older.description.root, comparison.newer.description.root)
+  pair_reads_as_described(comparison, comparison.root(), older, newer, value, output)
+}
+
+spec fn is_id_of(schema: Schema, id: Int, type: Type) -> Bool {
+  stands_for(schema.description.definitions, schema.types, id, type)
+}
+
+proof fn pair_reads_as_described(
+  comparison: Comparison,
+  pair: Pair,
+  older: Type,
+  newer: Type,
+  value: Value,
+  output: Value,
+) {
+  require is_id_of(comparison.older, pair.older, older),
+    is_id_of(comparison.newer, pair.newer, newer)
+  decreases value.weight()
+  claim agree(comparison, pair, older, newer, value, output)
+
+  node_is_as_written(comparison.older, pair.older)
+  node_is_as_written(comparison.newer, pair.newer)
+  old_type = comparison.older.types[pair.older]
+  new_type = comparison.newer.types[pair.newer]
+  old_node = comparison.older.nodes[pair.older]
+  new_node = comparison.newer.nodes[pair.newer]
+  match (old_type, new_type, value, output) {
+    (:list(old_item), :list(new_item), :list(items), :list(outputs)) => {
+      if old_node is :list(old_id) and new_node is :list(new_id) and outputs.size == items.size {
+        child = Pair { older: old_id, newer: new_id }
+        prove every at, item in items {
+          agree(comparison, child, old_item, new_item, item, outputs[at])
+        } by {
+          pair_reads_as_described(comparison, child, old_item, new_item, item, outputs[at])
+        }
+      }
+    }
+    (:record(old_fields), :record(new_fields), :record(entries), :record(outputs)) => {
+      weight_of_record(value)
+      if old_node is :record(old_nodes) and new_node is :record(new_nodes) {
+        prove every field in new_fields {
+          are_sources(sources_of(field.name, new_nodes[field.name], old_nodes), field, old_fields)
+        } by {
+          sources_are_as_written(
+            comparison.older,
+            old_nodes,
+            old_fields,
+            new_nodes[field.name],
+            field,
+          )
+        }
+
+        prove every field in new_fields {
+          every source in old_fields {
+            if entries.get(source.name) is some(entry) and outputs.get(field.name) is some(filled) {
+              child = Pair { older: old_nodes[source.name].type, newer: new_nodes[field.name].type }
+              agree(comparison, child, source.type, field.type, entry, filled)
+            }
+          }
+        } by {
+          child = Pair { older: old_nodes[source.name].type, newer: new_nodes[field.name].type }
+          (entry, filled) = (entries[source.name], outputs[field.name])
+          pair_reads_as_described(comparison, child, source.type, field.type, entry, filled)
+        }
+      }
+    }
+    (:variant(old_cases), :variant(new_cases), :case(name, payload), :case(_, filled)) => {
+      if old_node is :variant(old_nodes) and new_node is :variant(new_nodes) {
+        target_is_as_written(comparison.newer, new_nodes, new_cases, name)
+        prove every source in old_cases {
+          every target in new_cases {
+            child = Pair {
+              older: old_nodes.payloads[source.name],
+              newer: new_nodes.payloads[target.name],
+            }
+
+            agree(comparison, child, source.payload, target.payload, payload, filled)
+          }
+        } by {
+          child = Pair {
+            older: old_nodes.payloads[source.name],
+            newer: new_nodes.payloads[target.name],
+          }
+
+          pair_reads_as_described(
+            comparison, child, source.payload, target.payload, payload, filled,
+          )
+        }
+      }
+    }
+    else => {}
+  }
+}
+
+spec fn agree(
+  comparison: Comparison,
+  pair: Pair,
+  older: Type,
+  newer: Type,
+  value: Value,
+  output: Value,
+) -> Bool {
+  comparison.reads_as(pair, value, output) == is_read_as(comparison, older, newer, value, output)
+}
+
+proof fn node_is_as_written(schema: Schema, id: Size) {
+  require id < schema.nodes.size
+  claim is_node_of(schema.description.definitions, schema.types, schema.nodes[id], schema.types[id])
+}
+
+spec fn are_sources(sources: [Text], field: Field, old_fields: [Field]) -> Bool {
+  sources.is_empty() == has_no_source(field, old_fields)
+    and (every name in sources {
+      any source in old_fields { source.name == name }
+    })
+    and every source in old_fields {
+      (sources is [only] and only == source.name) == is_only_source(source.name, field, old_fields)
+    }
+}
+
+proof fn sources_are_as_written(
+  older: Schema,
+  old_nodes: Map<Text, FieldNode>,
+  old_fields: [Field],
+  node: FieldNode,
+  field: Field,
+) {
+  require are_field_nodes(older.description.definitions, older.types, old_nodes, old_fields)
+  require are_same_aliases(node.aliases, field.name, field.aliases)
+  claim are_sources(sources_of(field.name, node, old_nodes), field, old_fields)
+
+  sources = sources_of(field.name, node, old_nodes)
+  prove ([field.name] + node.aliases).all_distinct(name => name)
+  prove sources.all_distinct(name => name)
+  prove every name in sources {
+    any source in old_fields { source.name == name }
+  }
+
+  prove every source in old_fields {
+    sources.has(source.name) == answers_to(field.name, field.aliases, source.name)
+  }
+
+  prove if sources.size > 0 { sources.has(sources[0]) }
+  prove if sources.size > 1 { sources.has(sources[1]) and sources[0] != sources[1] }
+}
+
+proof fn target_is_as_written(newer: Schema, nodes: Cases, cases: [Case], name: Text) {
+  require are_payloads(newer.description.definitions, newer.types, nodes.payloads, cases)
+  require are_case_aliases(nodes, cases)
+  claim every case in cases {
+    (target_of(name, nodes) == case.name) == answers_to(case.name, case.aliases, name)
+  }
+}

@@ -3,6 +3,7 @@
 
 import ./description { Case, Definition, Field, Type }
 import ./graph { Cases, FieldNode, Node }
+import ./members { are_apart, case_members, field_members }
 import ./names { shape_of }
 
 pub spec fn is_faithful(definitions: [Definition], types: [Type], nodes: [Node]) -> Bool {
@@ -19,9 +20,11 @@ pub spec fn is_node_of(definitions: [Definition], types: [Type], node: Node, typ
   match (type, node) {
     (:primitive(written), :primitive(kept)) => kept == written
     (:list(item), :list(id)) => stands_for(definitions, types, id, item)
-    (:record(fields), :record(nodes)) => are_field_nodes(definitions, types, nodes, fields)
-    (:variant(cases), :variant(nodes)) =>
-      are_payloads(definitions, types, nodes.payloads, cases) and are_case_aliases(nodes, cases)
+    (:record(fields), :record(nodes)) =>
+      are_apart(field_members(fields)) and are_field_nodes(definitions, types, nodes, fields)
+    (:variant(cases), :variant(nodes)) => are_apart(case_members(cases))
+      and are_payloads(definitions, types, nodes.payloads, cases)
+      and are_case_aliases(nodes, cases)
     else => false
   }
 }

@@ -6,6 +6,7 @@ import ./faithful {
   node_stays_faithful, stands_for, starts_with,
 }
 import ./graph { Cases, FieldNode, Node, TypeId, aliases_are_not_names, is_closed, refers_below }
+import ./members { Names, added_members_are_apart, are_apart, case_members, field_members }
 import ./names { definition_of, name_means_its_definition, shape_named }
 
 // Where a type was written: at the top of a description, or inside an earlier type.
@@ -205,6 +206,7 @@ fn Numbering.node_of(edit self, take type: Type, id: TypeId) -> Node {
 
 fn Numbering.fields_of(edit self, take fields: List<Field>, id: TypeId) -> Map<Text, FieldNode> {
   claim if succeeds { are_field_nodes(@definitions, @types, result, fields) }
+  claim if succeeds { are_apart(field_members(fields)) }
   claim if succeeds { @grew_from(old self) }
   claim if succeeds {
     every _, field in result {
@@ -216,12 +218,12 @@ fn Numbering.fields_of(edit self, take fields: List<Field>, id: TypeId) -> Map<T
     @work_left() <= (old self).work_left() + (old fields).sum(field => field.type.weight())
   }
 
-  var names = Names { of_type: id }, nodes = Map<Text, FieldNode>()
+  spec members = field_members(fields)
+  var names = Names { of_type: id, members: proof_only(members) }, nodes = Map<Text, FieldNode>()
   for at, field in fields {
-    invariant every done in fields[..at] { names.own.has(done.name) }
-    invariant fields[..at].all_distinct(done => done.name)
+    invariant identical(names.members, members) and names.has_names(at) and names.aliases.is_empty()
 
-    names.add(field.name, @origins)
+    names.add(field.name, @origins, proof_only(at))
   }
 
   for at, field in take fields {
@@ -233,26 +235,30 @@ fn Numbering.fields_of(edit self, take fields: List<Field>, id: TypeId) -> Map<T
         and every alias in node.aliases { not names.own.has(alias) }
     }
 
-    invariant every each_field in old fields { names.own.has(each_field.name) }
+    invariant identical(names.members, members)
+    invariant names.has_names(members.size) and names.has_aliases(at)
     invariant @grew_from(old self)
     invariant are_field_nodes(@definitions, @types, nodes, (old fields)[..at])
-    invariant every _, owner in names.aliases { nodes.has(owner) }
 
     Field { name, type, default, aliases } = take field
+    prove members[at].name == name
+    prove every earlier in 0..at { nodes.key_at(earlier) == members[earlier].name }
     prove not nodes.has(name)
     nodes[name] = FieldNode {
       type: @id_of(type, Origin { parent: id, label: ".{name}" }),
-      aliases: names.add_aliases(name, aliases, @origins),
+      aliases: names.add_aliases(name, aliases, @origins, proof_only(at)),
       default,
     }
   }
 
+  proof added_members_are_apart(names)
   nodes
 }
 
 fn Numbering.cases_of(edit self, take cases: List<Case>, id: TypeId) -> Cases {
   claim if succeeds { are_payloads(@definitions, @types, result.payloads, cases) }
   claim if succeeds { are_case_aliases(result, cases) }
+  claim if succeeds { are_apart(case_members(cases)) }
   claim if succeeds { @grew_from(old self) }
   claim if succeeds {
     every _, payload in result.payloads { payload < @origins.size }
@@ -262,95 +268,32 @@ fn Numbering.cases_of(edit self, take cases: List<Case>, id: TypeId) -> Cases {
     @work_left() <= (old self).work_left() + (old cases).sum(case => case.payload.weight())
   }
 
-  var names = Names { of_type: id }, payloads = Map<Text, TypeId>()
+  spec members = case_members(cases)
+  var names = Names { of_type: id, members: proof_only(members) }, payloads = Map<Text, TypeId>()
   for at, case in cases {
-    invariant every done in cases[..at] { names.own.has(done.name) }
-    invariant cases[..at].all_distinct(done => done.name)
+    invariant identical(names.members, members) and names.has_names(at) and names.aliases.is_empty()
 
-    names.add(case.name, @origins)
+    names.add(case.name, @origins, proof_only(at))
   }
 
   for at, case in take cases {
     invariant @work_left()
       <= (old self).work_left() + (old cases)[..at].sum(done => done.payload.weight())
+    invariant identical(names.members, members)
+    invariant names.has_names(members.size) and names.has_aliases(at)
     invariant @grew_from(old self)
     invariant are_payloads(@definitions, @types, payloads, (old cases)[..at])
-    invariant every each_case in old cases { names.own.has(each_case.name) }
-    invariant every done in (old cases)[..at] {
-      every alias in done.aliases { alias == done.name or names.aliases.get(alias) == done.name }
-    }
-
-    invariant every alias, owner in names.aliases {
-      not names.own.has(alias)
-        and any done in (old cases)[..at] { done.name == owner and done.aliases.has(alias) }
-    }
 
     Case { name, payload, aliases } = take case
-    _ = names.add_aliases(name, aliases, @origins)
+    prove members[at].name == name
+    prove every earlier in 0..at { payloads.key_at(earlier) == members[earlier].name }
+    prove not payloads.has(name)
+    _ = names.add_aliases(name, aliases, @origins, proof_only(at))
     payloads[name] = @id_of(payload, Origin { parent: id, label: ":{name}" })
   }
 
+  proof added_members_are_apart(names)
   Cases { payloads, aliases: take names.aliases }
-}
-
-// The names that the members of one record or variant answer to. No two members may share one, or
-// a schema couldn't tell where even its own values belong.
-type Names { of_type: TypeId, own: Set<Text> = Set(), aliases: Map<Text, Text> = Map() }
-
-fn Names.add(edit self, name: Str, origins: [Origin]) {
-  if @own.has(name) {
-    fail MalformedSchema {
-      place: place_of(origins, origins[@of_type]),
-      fault: :duplicate_name(name),
-    }
-  }
-
-  @own.add(name)
-}
-
-// Returns the aliases without those that say nothing new: repeats, and the member's own name.
-fn Names.add_aliases(edit self, name: Str, aliases: [Text], origins: [Origin]) -> List<Text> {
-  proved require every _, owner in @aliases { owner != name }
-  claim identical(@own, old @own)
-  claim if succeeds {
-    every alias in result { not @own.has(alias) }
-  }
-
-  claim if succeeds { are_same_aliases(result, name, aliases) }
-  claim if succeeds { @gained(old @aliases, name, aliases) }
-
-  var added = List<Text>()
-  for at, alias in aliases {
-    invariant @gained(old @aliases, name, aliases[..at])
-    invariant added.all_distinct(kept => kept)
-    invariant every kept in added {
-      kept != name and aliases.has(kept) and @aliases.get(kept) == name and not @own.has(kept)
-    }
-
-    invariant every other, owner in @aliases {
-      if owner == name { added.has(other) }
-    }
-
-    if alias == name or @aliases.get(alias) == name { continue }
-    if @own.has(alias) or @aliases.has(alias) {
-      place = place_of(origins, origins[@of_type])
-      fail MalformedSchema { place, fault: :ambiguous_alias(alias) }
-    }
-
-    @aliases[alias] = name
-    added.push(alias)
-  }
-
-  added
-}
-
-// These aliases now lead to `name`, and nothing else has changed.
-spec fn Names.gained(self, before: Map<Text, Text>, name: Str, aliases: [Text]) -> Bool {
-  (every alias in aliases { alias == name or @aliases.get(alias) == name })
-    and (every alias, owner in before { @aliases.get(alias) == owner })
-    and every alias, owner in @aliases {
-      before.get(alias) == owner or (owner == name and aliases.has(alias) and not @own.has(alias))
-    }
 }
 
 // Says where a type was written, as in `Player.bag[]:potion`.

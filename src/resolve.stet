@@ -7,7 +7,8 @@ import ./faithful {
 }
 import ./graph { Cases, FieldNode, Node, TypeId, aliases_are_not_names, is_closed, refers_below }
 import ./members { Names, added_members_are_apart, are_apart, case_members, field_members }
-import ./names { definition_of, name_means_its_definition, shape_named }
+import ./names { definition_of, name_means_its_definition, shape_named, followed, synonym_count }
+import ./well_formed { are_sound, are_well_formed, covers_definitions, is_sound, is_well_formed }
 
 // Where a type was written: at the top of a description, or inside an earlier type.
 pub data Origin { parent: TypeId?, label: Text }
@@ -30,6 +31,7 @@ type Numbering {
 }
   claim @types.size == @origins.size and ends_with(@types, @waiting.items())
   claim are_numbered(@definitions, @types, @named)
+  claim every definition in @definitions { @named.has(definition.name) }
 
 spec fn ends_with(types: [Type], last: [Type]) -> Bool {
   last.size <= types.size
@@ -52,9 +54,14 @@ pub fn resolve(take root: Type, take definitions: List<Definition>) -> Resolved 
   // Nothing that was written is lost or misplaced.
   claim if succeeds { is_faithful(definitions, result.types, result.nodes) }
   claim if succeeds { stands_for(definitions, result.types, result.root, root) }
+  claim if succeeds { covers_definitions(definitions, result.types) }
+
+  // A well-formed description is never refused.
+  claim if is_well_formed(root, definitions) { succeeds and are_sound(definitions, result.types) }
   claim terminates
 
   var numbering = number_definitions(definitions), nodes = List<Node>()
+  spec defined: List<Type> = numbering.types
   root_id = numbering.id_of(root, Origin { parent: none, label: "$" })
   while numbering.waiting.pop_front() is some(type) {
     invariant root_id < numbering.origins.size == nodes.size + numbering.waiting.size
@@ -63,6 +70,8 @@ pub fn resolve(take root: Type, take definitions: List<Definition>) -> Resolved 
     }
 
     invariant identical(numbering.definitions, old definitions)
+    invariant starts_with(numbering.types, defined)
+    invariant if is_well_formed(old root, old definitions) { numbering.has_sound_types() }
     invariant stands_for(old definitions, numbering.types, root_id, old root)
     invariant every id, node in nodes {
       is_node_of(old definitions, numbering.types, node, numbering.types[id])
@@ -89,6 +98,8 @@ pub fn resolve(take root: Type, take definitions: List<Definition>) -> Resolved 
 fn number_definitions(take definitions: List<Definition>) -> Numbering {
   claim if succeeds { result.origins.size == result.waiting.size }
   claim if succeeds { identical(result.definitions, definitions) }
+  claim if succeeds { covers_definitions(definitions, result.types) }
+  claim if are_well_formed(definitions) { succeeds and result.has_sound_types() }
 
   spec written = definitions
   var named = Map<Text, TypeId>(), synonyms = Map<Text, Text>()
@@ -97,7 +108,19 @@ fn number_definitions(take definitions: List<Definition>) -> Numbering {
     invariant origins.size == waiting.size
     invariant every done in written[..at] { named.has(done.name) or synonyms.has(done.name) }
     invariant are_numbered(written, waiting.items(), named)
-    invariant are_synonyms(written, synonyms)
+    invariant are_synonyms(written, synonyms) and synonyms.size == synonym_count(written[..at])
+    invariant every done in written[..at] {
+      identical(definition_of(written, done.name), some(done.type))
+    }
+
+    invariant written[..at].all_distinct(done => done.name)
+    invariant every name: Text {
+      if named.has(name) or synonyms.has(name) {
+        any done in written[..at] { done.name == name }
+      }
+    }
+
+    invariant if are_well_formed(written) { are_sound(written, waiting.items()) }
 
     Definition { name, type } = take definition
     if named.has(name) or synonyms.has(name) {
@@ -116,10 +139,22 @@ fn number_definitions(take definitions: List<Definition>) -> Numbering {
   }
 
   for name, _ in synonyms {
+    invariant are_numbered(written, waiting.items(), named)
+    invariant every definition in written {
+      named.has(definition.name) or _rest.has(definition.name)
+    }
+
+    proof name_means_its_definition(written, name)
     follow_synonyms(name, synonyms, edit named, proof_only(written), proof_only(waiting.items()))
   }
 
   types: ProofOnly<List<Type>> = proof_only(waiting.items())
+  prove every definition in written {
+    stands_for(written, types, named[definition.name], definition.type)
+  } by {
+    name_means_its_definition(written, definition.name)
+  }
+
   Numbering { named, origins, waiting, definitions: proof_only(written), types }
 }
 
@@ -138,10 +173,22 @@ fn follow_synonyms(
   types: ProofOnly<List<Type>>,
 ) {
   proved require are_synonyms(definitions, synonyms) and are_numbered(definitions, types, named)
+  proved require synonyms.size == synonym_count(definitions)
+  proved require every definition in definitions {
+    named.has(definition.name) or synonyms.has(definition.name)
+  }
+
   claim are_numbered(definitions, types, named)
+  claim every name, _ in old named { named.has(name) }
+  claim if succeeds { named.has(start) } else { shape_named(definitions, start) is none }
 
   var chain = List<Text>(), name = copy start
-  for _ in 0..=synonyms.size {
+  for _hops in 0..synonyms.size + 1 {
+    invariant name == start or chain.has(start)
+    invariant identical(
+      shape_named(definitions, start),
+      followed(definitions, name, synonyms.size - _hops),
+    )
     invariant every synonym in chain {
       identical(shape_named(definitions, synonym), shape_named(definitions, name))
     }
@@ -163,6 +210,13 @@ fn follow_synonyms(
 
 spec fn Numbering.work_left(self) -> Int { @waiting.items().sum(type => type.weight()) }
 
+spec fn Numbering.has_sound_types(self) -> Bool { are_sound(@definitions, @types) }
+
+// Nothing is wrong with the types so far, or with this one.
+spec fn Numbering.can_take(self, type: Type) -> Bool {
+  @has_sound_types() and is_sound(@definitions, type)
+}
+
 // Finding more types numbers each of them, and leaves it waiting.
 spec fn Numbering.grew_from(self, before: Numbering) -> Bool {
   @origins.size - before.origins.size == @waiting.size - before.waiting.size >= 0
@@ -173,6 +227,7 @@ spec fn Numbering.grew_from(self, before: Numbering) -> Bool {
 fn Numbering.id_of(edit self, take type: Type, take origin: Origin) -> TypeId {
   claim if succeeds { result < @origins.size and @grew_from(old self) }
   claim if succeeds { stands_for(@definitions, @types, result, type) }
+  claim if (old self).can_take(type) { succeeds and @has_sound_types() }
   claim @work_left() <= (old self).work_left() + (old type).weight()
 
   if type is :named(name) {
@@ -193,6 +248,7 @@ fn Numbering.node_of(edit self, take type: Type, id: TypeId) -> Node {
 
   claim if succeeds { @grew_from(old self) }
   claim if succeeds { is_node_of(@definitions, @types, result, type) }
+  claim if (old self).can_take(type) { succeeds and @has_sound_types() }
   claim if succeeds { @work_left() < (old self).work_left() + (old type).weight() }
 
   match take type {
@@ -207,6 +263,7 @@ fn Numbering.node_of(edit self, take type: Type, id: TypeId) -> Node {
 fn Numbering.fields_of(edit self, take fields: List<Field>, id: TypeId) -> Map<Text, FieldNode> {
   claim if succeeds { are_field_nodes(@definitions, @types, result, fields) }
   claim if succeeds { are_apart(field_members(fields)) }
+  claim if (old self).can_take(:record(fields)) { succeeds and @has_sound_types() }
   claim if succeeds { @grew_from(old self) }
   claim if succeeds {
     every _, field in result {
@@ -238,6 +295,7 @@ fn Numbering.fields_of(edit self, take fields: List<Field>, id: TypeId) -> Map<T
     invariant identical(names.members, members)
     invariant names.has_names(members.size) and names.has_aliases(at)
     invariant @grew_from(old self)
+    invariant if (old self).can_take(:record(old fields)) { @has_sound_types() }
     invariant are_field_nodes(@definitions, @types, nodes, (old fields)[..at])
 
     Field { name, type, default, aliases } = take field
@@ -259,6 +317,7 @@ fn Numbering.cases_of(edit self, take cases: List<Case>, id: TypeId) -> Cases {
   claim if succeeds { are_payloads(@definitions, @types, result.payloads, cases) }
   claim if succeeds { are_case_aliases(result, cases) }
   claim if succeeds { are_apart(case_members(cases)) }
+  claim if (old self).can_take(:variant(cases)) { succeeds and @has_sound_types() }
   claim if succeeds { @grew_from(old self) }
   claim if succeeds {
     every _, payload in result.payloads { payload < @origins.size }
@@ -282,6 +341,7 @@ fn Numbering.cases_of(edit self, take cases: List<Case>, id: TypeId) -> Cases {
     invariant identical(names.members, members)
     invariant names.has_names(members.size) and names.has_aliases(at)
     invariant @grew_from(old self)
+    invariant if (old self).can_take(:variant(old cases)) { @has_sound_types() }
     invariant are_payloads(@definitions, @types, payloads, (old cases)[..at])
 
     Case { name, payload, aliases } = take case

@@ -9,6 +9,7 @@ import ./meaning { graph_has_same_values, is_value_of }
 import ./resolve { Origin, Resolved, place_of, resolve }
 import ./samples { Sample, are_samples, find_samples, valid_value_has_sample }
 import ./value { Value }
+import ./well_formed { is_well_formed, only_defaults_are_left }
 
 pub type Schema {
   internal readonly root: TypeId,
@@ -38,6 +39,8 @@ internal spec fn defaults_are_valid(nodes: [Node], node: Node) -> Bool {
 // the root doesn't use.
 pub fn Schema.new(take root: Type, take definitions: List<Definition> = []) -> Schema
     fails MalformedSchema {
+  // Every malformed description is refused, and no other.
+  claim succeeds == is_well_formed(root, definitions)
   claim if succeeds {
     identical(result.description, Description { root, definitions })
   }
@@ -46,6 +49,9 @@ pub fn Schema.new(take root: Type, take definitions: List<Definition> = []) -> S
 
   description: ProofOnly<Description> = proof_only(Description { root, definitions })
   resolved = resolve(root, definitions)
+  proof only_defaults_are_left(
+    description.root, description.definitions, resolved.root, resolved.types, resolved.nodes,
+  )
   for id, node in resolved.nodes {
     :record(fields) = node else continue
     for name, field in fields {

@@ -1,0 +1,147 @@
+// Which descriptions are well formed, and a proof that their graphs show it. Nothing here runs.
+
+import ./description { Definition, Field, Type }
+import ./faithful { is_faithful, is_node_of, stands_for }
+import ./graph { Node, is_valid }
+import ./meaning { graph_has_same_values, is_value_of }
+import ./members { are_apart, case_members, field_members }
+import ./names { shape_of }
+import ./schema { defaults_are_valid }
+
+pub spec fn is_well_formed(root: Type, definitions: [Definition]) -> Bool {
+  is_sound(definitions, root) and are_well_formed(definitions)
+}
+
+pub spec fn are_well_formed(definitions: [Definition]) -> Bool {
+  definitions.all_distinct(definition => definition.name)
+    and every definition in definitions { is_sound(definitions, definition.type) }
+}
+
+// In all that's written inside this type, each name leads to a type, no two members answer to one
+// name, and each default is valid.
+pub spec fn is_sound(definitions: [Definition], type: Type) -> Bool {
+  match type {
+    :primitive(_) => true
+    :named(_) => shape_of(definitions, type) is not none
+    :list(item) => is_sound(definitions, item)
+    :record(fields) => are_apart(field_members(fields)) and every field in fields {
+      is_sound(definitions, field.type) and default_fits(definitions, field)
+    }
+    :variant(cases) => are_apart(case_members(cases))
+      and every case in cases { is_sound(definitions, case.payload) }
+  }
+}
+
+spec fn default_fits(definitions: [Definition], field: Field) -> Bool {
+  default = field.default else return true
+  is_value_of(definitions, field.type, default)
+}
+
+// The rest of this file is the proof.
+
+pub spec fn are_sound(definitions: [Definition], types: [Type]) -> Bool {
+  every type in types { is_sound(definitions, type) }
+}
+
+// Each definition has its own name, and a node, even if the root doesn't use it.
+pub spec fn covers_definitions(definitions: [Definition], types: [Type]) -> Bool {
+  opaque
+  definitions.all_distinct(definition => definition.name) and every definition in definitions {
+    any id in 0..types.size { stands_for(definitions, types, id, definition.type) }
+  }
+}
+
+// Once a description has a faithful graph, only its defaults can be wrong.
+pub proof fn only_defaults_are_left(
+  root: Type,
+  definitions: [Definition],
+  root_id: Int,
+  types: [Type],
+  nodes: [Node],
+) {
+  require is_faithful(definitions, types, nodes), covers_definitions(definitions, types)
+  require stands_for(definitions, types, root_id, root)
+
+  spec has_valid_defaults = every node in nodes { defaults_are_valid(nodes, node) }
+
+  claim if has_valid_defaults { is_well_formed(root, definitions) }
+  claim if are_sound(definitions, types) { has_valid_defaults }
+
+  if has_valid_defaults {
+    numbered_type_is_sound(definitions, types, nodes, root_id, root)
+    prove every definition in definitions {
+      every id in 0..types.size {
+        if stands_for(definitions, types, id, definition.type) {
+          is_sound(definitions, definition.type)
+        }
+      }
+    } by {
+      numbered_type_is_sound(definitions, types, nodes, id, definition.type)
+    }
+  }
+
+  if are_sound(definitions, types) {
+    prove every id, node in nodes { defaults_are_valid(nodes, node) } by {
+      prove is_sound(definitions, types[id])
+      defaults_agree(definitions, types, nodes, id)
+    }
+  }
+}
+
+proof fn numbered_type_is_sound(
+  definitions: [Definition],
+  types: [Type],
+  nodes: [Node],
+  id: Int,
+  type: Type,
+) {
+  require is_faithful(definitions, types, nodes), stands_for(definitions, types, id, type)
+  require every node in nodes { defaults_are_valid(nodes, node) }
+  decreases type.weight()
+  claim is_sound(definitions, type)
+
+  prove is_node_of(definitions, types, nodes[id], types[id])
+
+  unfold is_node_of(definitions, types, nodes[id], types[id])
+  match (type, nodes[id]) {
+    (:list(item), :list(item_id)) =>
+      numbered_type_is_sound(definitions, types, nodes, item_id, item)
+    (:record(fields), :record(field_nodes)) => {
+      defaults_agree(definitions, types, nodes, id)
+      prove every at, field in fields { is_sound(definitions, field.type) } by {
+        numbered_type_is_sound(definitions, types, nodes, field_nodes.value_at(at).type, field.type)
+      }
+    }
+    (:variant(cases), :variant(case_nodes)) => {
+      prove every at, case in cases { is_sound(definitions, case.payload) } by {
+        payload_id = case_nodes.payloads.value_at(at)
+        numbered_type_is_sound(definitions, types, nodes, payload_id, case.payload)
+      }
+    }
+    else => {}
+  }
+}
+
+proof fn defaults_agree(definitions: [Definition], types: [Type], nodes: [Node], id: Int) {
+  require is_faithful(definitions, types, nodes), 0 <= id < nodes.size
+  claim defaults_are_valid(nodes, nodes[id]) == match types[id] {
+    :record(fields) => every field in fields { default_fits(definitions, field) }
+    else => true
+  }
+
+  prove is_node_of(definitions, types, nodes[id], types[id])
+
+  unfold is_node_of(definitions, types, nodes[id], types[id])
+  if types[id] is :record(fields) and nodes[id] is :record(field_nodes) {
+    prove every at, field in fields {
+      if field.default is some(default) {
+        is_valid(nodes, field_nodes.value_at(at).type, default) == default_fits(definitions, field)
+      }
+    } by {
+      if field.default is some(default) {
+        field_id = field_nodes.value_at(at).type
+        graph_has_same_values(definitions, types, nodes, field_id, field.type, default)
+      }
+    }
+  }
+}

@@ -2,7 +2,7 @@
 
 import ./plan { Plan }
 import ./primitive { Primitive }
-import ./step { Step }
+import ./step { FieldStep, Step }
 import ./value { Value }
 
 // Each rename has the old name and then the new.
@@ -31,43 +31,75 @@ Change is Shown {
   }
 }
 
+// The step does this to values.
+spec fn does(step: Step, action: Action) -> Bool {
+  match (step, action) {
+    (:widen(source, target), :widen(narrow, wide)) => narrow == source and wide == target
+    (:record(record), :rename_field(older, newer)) =>
+      older != newer and record.fields.get(newer) is some(:convert(source, _)) and source == older
+    (:record(record), :add_field(name, default)) =>
+      record.fields.get(name) is some(:fill(value)) and identical(value, default)
+    (:record(record), :drop_field(name)) => record.dropped.has(name)
+    (:variant(cases), :rename_case(older, newer)) =>
+      older != newer and cases.get(older) is some(case) and case.new_name == newer
+    else => false
+  }
+}
+
 // Lists each change once, however many values it applies to, starting nearest the root.
 pub fn changes_of(plan: Plan) -> List<Change> {
+  // Whatever a step does is listed, and nothing else is, so no field is dropped in silence.
+  claim every action: Action {
+    (any change in result { identical(change.action, action) })
+      == any _, step in plan.steps { does(step, action) }
+  }
+
   var changes = List<Change>()
   for pair, step in plan.steps {
-    for action in actions_of(step) {
-      old_place = plan.comparison.older.place(pair.older)
-      new_place = plan.comparison.newer.place(pair.newer)
-      changes.push(Change { old_place, new_place, action })
+    invariant every change in changes {
+      any _, listed in plan.steps { does(listed, change.action) }
     }
+
+    invariant every done, listed in plan.steps {
+      every action: Action {
+        if not _rest.has(done) and does(listed, action) {
+          any change in changes { identical(change.action, action) }
+        }
+      }
+    }
+
+    changes.append(actions_of(step).map(action => Change {
+      old_place: plan.comparison.older.place(pair.older),
+      new_place: plan.comparison.newer.place(pair.newer),
+      action,
+    }))
   }
 
   changes
 }
 
 fn actions_of(step: Step) -> List<Action> {
+  claim every action in result { does(step, action) }
+  claim every action: Action {
+    if does(step, action) {
+      any listed in result { identical(listed, action) }
+    }
+  }
+
   match step {
     :keep | :list(_) | :no_values => []
     :widen(narrow, wide) => [:widen(narrow, wide)]
-    :record(record) => {
-      var actions = List<Action>()
-      for name, field in record.fields {
-        match field {
-          :convert(source, _) => if source != name { actions.push(:rename_field(source, name)) }
-          :fill(default) => actions.push(:add_field(name, default))
-        }
-      }
+    :record(record) => record.fields.filter_map((name, field) => field_action(name, field))
+      + record.dropped.map(name => Action.drop_field(name))
+    :variant(cases) => cases.filter_map((name, case) => {
+      if case.new_name == name { none } else { Action.rename_case(name, case.new_name) }
+    })
+  }
+}
 
-      for name in record.dropped { actions.push(:drop_field(name)) }
-      actions
-    }
-    :variant(cases) => {
-      var actions = List<Action>()
-      for name, case in cases {
-        if case.new_name != name { actions.push(:rename_case(name, case.new_name)) }
-      }
-
-      actions
-    }
+fn field_action(name: Text, field: FieldStep) -> Action? {
+  match field {
+    :convert(source, _) => if source == name { none } else { :rename_field(source, name) }
+    :fill(default) => :add_field(name, default)
   }
 }

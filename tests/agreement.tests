@@ -7,7 +7,6 @@ import ./model { Description, Reader, permitted }
 // With so few names, recursion, clashes and types with no values all turn up often.
 const type_names: List<Text> = ["A", "B", "C"]
 const member_names: List<Text> = ["a", "b", "c", "d", "e"]
-const primitives: List<Primitive> = [:int8, :int16, :float32]
 
 fn pick<T: Copy + Owned>(edit rng: Rng, choices: [T]) -> T { choices[rng.below(choices.size)] }
 
@@ -20,7 +19,7 @@ fn random_names(edit rng: Rng) -> List<Text> {
 
 fn random_type(edit rng: Rng, depth: Int) -> Type {
   match rng.below(if depth == 0 { 2 } else { 8 }) {
-    0 => :primitive(pick(edit rng, primitives))
+    0 => :primitive(pick(edit rng, Primitive.all))
     1 => :named(if rng.below(200) == 0 { "Unknown" } else { pick(edit rng, type_names) })
     2 => :list(random_type(edit rng, depth - 1))
     3 | 4 => :record(random_names(edit rng)
@@ -45,11 +44,19 @@ fn revised_names(edit rng: Rng, name: Text) -> (Text, List<Text>) {
   }
 }
 
+fn revised_primitive(edit rng: Rng, older: Primitive) -> Primitive {
+  match rng.below(6) {
+    0 => pick(edit rng, Primitive.all)
+    1 => permitted.first_where(widening => widening.0 == older).map(widening => widening.1)
+      else older
+    else => older
+  }
+}
+
 fn revised(edit rng: Rng, type: Type) -> Type {
   if rng.below(20) == 0 { return random_type(edit rng, 1) }
   match type {
-    :primitive(kept) =>
-      :primitive(if rng.below(4) == 0 { pick(edit rng, primitives) } else { kept })
+    :primitive(older) => :primitive(revised_primitive(edit rng, older))
     :named(_) => type
     :list(item) => :list(revised(edit rng, item))
     :record(fields) => {

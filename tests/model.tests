@@ -1,12 +1,48 @@
 // A slow and plain version of the rules, written on descriptions. It calls none of the package's
-// logic, so it also checks what the proofs start from: the graph that a description becomes.
+// logic, so it also checks the definitions that the proofs rest on.
 
 import evolution { Definition, Part, Primitive, Type, Value }
 
 pub data Description { root: Type, definitions: List<Definition> }
 
-// The model's widenings. int8 to float32 is lossless too, but isn't permitted.
-pub const permitted: List<(Primitive, Primitive)> = [(:int8, :int16), (:int16, :float32)]
+// The model's widenings. Others, such as int8 to float32, are lossless too, but aren't permitted.
+pub const permitted: List<(Primitive, Primitive)> = [
+  (:int8, :int16),
+  (:int16, :float32),
+  (:int32, :float64),
+  (:uint8, :int32),
+  (:uint16, :uint64),
+  (:uint32, :int64),
+  (:float32, :float64),
+  (:text, :bytes),
+]
+
+// The least and the greatest value of an integer type, and two values of any other.
+table extremes_of(primitive: Primitive) -> (Value, Value) {
+  :bool    => (:bool(false), :bool(true))
+  :int8    => (:int(-128), :int(127))
+  :int16   => (:int(-32_768), :int(32_767))
+  :int32   => (:int(-2_147_483_648), :int(2_147_483_647))
+  :int64   => (:int(-9_223_372_036_854_775_808), :int(9_223_372_036_854_775_807))
+  :uint8   => (:int(0), :int(255))
+  :uint16  => (:int(0), :int(65_535))
+  :uint32  => (:int(0), :int(4_294_967_295))
+  :uint64  => (:int(0), :int(18_446_744_073_709_551_615))
+  :float32 => (:float32(-0.1), :float32(0.5))
+  :float64 => (:float64(-0.1), :float64(1e300))
+  :text    => (:text(""), :text("é"))
+  :bytes   => (:bytes([]), :bytes([0, 255]))
+}
+
+fn primitive_holds(primitive: Primitive, value: Value) -> Bool {
+  (least, greatest) = extremes_of(primitive)
+  match (least, value, greatest) {
+    (:int(low), :int(number), :int(high)) => low <= number <= high
+    (:bool(_), :bool(_), _) | (:text(_), :text(_), _) | (:bytes(_), :bytes(_), _) => true
+    (:float32(_), :float32(_), _) | (:float64(_), :float64(_), _) => true
+    else => false
+  }
+}
 
 // Follows names to a type that isn't one, and returns none if there is none.
 fn Description.shape(self, type: Type) -> Type? {
@@ -47,9 +83,7 @@ fn are_apart(members: [List<Text>]) -> Bool {
 pub fn Description.holds(self, type: Type, value: Value) -> Bool {
   shape = @shape(type) else return false
   match (shape, value) {
-    (:primitive(:int8), :int(number)) => -128 <= number <= 127
-    (:primitive(:int16), :int(number)) => -32_768 <= number <= 32_767
-    (:primitive(:float32), :float32(_)) => true
+    (:primitive(primitive), _) => primitive_holds(primitive, value)
     (:list(item_type), :list(items)) => items.all(item => @holds(item_type, item))
     (:record(fields), :record(entries)) => entries.size == fields.size
       and fields.all(field => entries.get(field.name) is some(entry) and @holds(field.type, entry))
@@ -65,9 +99,7 @@ pub fn Description.values(self, type: Type, depth: Int) -> List<Value> {
   shape = @shape(type) else return []
   if depth == 0 { return [] }
   match shape {
-    :primitive(:int8) => [:int(-128)]
-    :primitive(:int16) => [:int(32_767)]
-    :primitive(_) => [:float32(0.5)]
+    :primitive(primitive) => [extremes_of(primitive).0, extremes_of(primitive).1]
     :list(item_type) => {
       items = @values(item_type, depth - 1)
       [Value.list_of([]), Value.list_of(items)]
@@ -104,7 +136,13 @@ fn Reader.read(edit self, old_type: Type, new_type: Type, value: Value, path: Li
   match (@older.shape(old_type), @newer.shape(new_type), value) {
     (some(:primitive(older)), some(:primitive(newer)), _) => {
       if older != newer and not permitted.has((older, newer)) { return @give_up(path) }
-      if newer is :float32 and value is :int(number) { :float32(F32(number)) } else { value }
+      match (newer, value) {
+        (:float32, :int(number)) => :float32(F32(number))
+        (:float64, :int(number)) => :float64(F64(number))
+        (:float64, :float32(number)) => :float64(F64(number))
+        (:bytes, :text(text)) => :bytes(copy text.bytes)
+        else => value
+      }
     }
     (some(:list(older)), some(:list(newer)), :list(items)) => {
       var outputs = List<Value>()

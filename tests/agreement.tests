@@ -96,22 +96,39 @@ fn schema_of(description: Description) -> Schema? {
   schema
 }
 
-fn compare_with_model(seed: u64) -> Ending {
+fn size_of(value: Value) -> Int {
+  match value {
+    :list(items) => 1 + items.sum(item => size_of(item))
+    :record(fields) => 1 + fields.values().sum(field => size_of(field))
+    :case(_, payload) => 1 + size_of(payload)
+    else => 1
+  }
+}
+
+fn expect_same_validity(schema: Schema, description: Description, value: Value) {
+  schema.validate(value) catch invalid {
+    expect not description.holds(description.root, value)
+    expect description.has_flaw(description.root, value, invalid.path, invalid.flaw)
+    return
+  }
+
+  expect description.holds(description.root, value)
+}
+
+fn random_revision(seed: u64) -> (Description, Description) {
   var rng = random.new(seed)
   older = random_description(edit rng)
   newer = revision_of(edit rng, older)
+  (older, newer)
+}
+
+fn compare_with_model(older: Description, newer: Description) -> Ending {
   old_schema = schema_of(older) else return :malformed
   new_schema = schema_of(newer) else return :malformed
   values = older.values(older.root, 7)
   for value in values {
-    is_accepted = {
-      new_schema.validate(value)
-      true
-    } catch _ {
-      false
-    }
-
-    expect is_accepted == newer.holds(newer.root, value)
+    expect_same_validity(new_schema, newer, value)
+    expect old_schema.sample() is some(sample) and size_of(sample) <= size_of(value)
   }
 
   var reader = Reader { older, newer }
@@ -119,12 +136,19 @@ fn compare_with_model(seed: u64) -> Ending {
     :breaking(example) => {
       expect older.holds(older.root, example.value)
       expect reader.read_whole(example.value) is none and reader.troubles.has(example.path)
+      expect example.value.at(example.path) is not none
+      for value in values { _ = reader.read_whole(value) }
+      expect reader.troubles.all(path => path.size >= example.path.size)
       :breaking
     }
     :compatible(plan) => {
       for value in values {
         output = plan.convert(value)
-        expect reader.read_whole(value) == output and newer.holds(newer.root, output)
+        expected = reader.read_whole(value) else panic("the model can't read what the plan can")
+        expect output == expected and newer.holds(newer.root, output)
+
+        // Unlike ==, the text shows the order of a record's fields.
+        expect "{output}" == "{if plan.is_identity { value } else { expected }}"
       }
 
       expect plan.is_identity == plan.changes().is_empty()
@@ -139,9 +163,22 @@ fn compare_with_model(seed: u64) -> Ending {
   }
 }
 
-test "the package agrees with the model" (seed: u64) { _ = compare_with_model(seed) }
+test "the package agrees with the model" (seed: u64) {
+  (older, newer) = random_revision(seed)
+  _ = compare_with_model(older, newer)
+}
+
+// Here it's the old schema that has the aliases and defaults, which mustn't count.
+test "the package agrees with the model when a revision is undone" (seed: u64) {
+  (older, newer) = random_revision(seed)
+  _ = compare_with_model(newer, older)
+}
 
 test "the random schemas reach every ending often" {
-  endings = List.filled_by(3000, seed => compare_with_model(u64(seed)))
+  endings = List.filled_by(3000, seed => {
+    (older, newer) = random_revision(u64(seed))
+    compare_with_model(older, newer)
+  })
+
   for ending in Ending.all { expect endings.count(reached => reached == ending) >= 100 }
 }

@@ -1,7 +1,7 @@
 // A slow and plain version of the rules, written on descriptions. It calls none of the package's
 // logic, so it also checks the definitions that the proofs rest on.
 
-import evolution { Definition, Part, Primitive, Type, Value }
+import evolution { Definition, Flaw, Part, Primitive, Type, Value }
 
 pub data Description { root: Type, definitions: List<Definition> }
 
@@ -89,6 +89,38 @@ pub fn Description.holds(self, type: Type, value: Value) -> Bool {
       and fields.all(field => entries.get(field.name) is some(entry) and @holds(field.type, entry))
     (:variant(cases), :case(name, payload)) =>
       cases.any(case => case.name == name and @holds(case.payload, payload))
+    else => false
+  }
+}
+
+// The flaw is true of the part of the value that the path leads to.
+pub fn Description.has_flaw(self, type: Type, value: Value, path: [Part], flaw: Flaw) -> Bool {
+  shape = @shape(type) else return false
+  part = path.first() else return is_flaw_of(shape, value, flaw)
+  match (shape, value, part) {
+    (:list(item_type), :list(items), :item(at)) => @has_flaw(item_type, items[at], path[1..], flaw)
+    (:record(fields), :record(entries), :field(name)) => fields.any(field => {
+      field.name == name and @has_flaw(field.type, entries.value[name], path[1..], flaw)
+    })
+    (:variant(cases), :case(held, payload), :case(name)) => held == name
+      and cases.any(case => case.name == name and @has_flaw(case.payload, payload, path[1..], flaw))
+    else => false
+  }
+}
+
+fn is_flaw_of(shape: Type, value: Value, flaw: Flaw) -> Bool {
+  match (shape, value, flaw) {
+    (:record(fields), :record(entries), :missing_field(name)) =>
+      fields.any(field => field.name == name) and not entries.has(name)
+    (:record(fields), :record(entries), :unknown_field(name)) =>
+      fields.all(field => field.name != name) and entries.has(name)
+    (:variant(cases), :case(held, _), :unknown_case(name)) =>
+      cases.all(case => case.name != name) and held == name
+    (:primitive(primitive), _, :expected(kind)) =>
+      kind == primitive.name and not primitive_holds(primitive, value)
+    (:list(_), _, :expected("list")) => value is not :list(_)
+    (:record(_), _, :expected("record")) => value is not :record(_)
+    (:variant(_), _, :expected("variant")) => value is not :case(_, _)
     else => false
   }
 }

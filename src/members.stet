@@ -4,7 +4,7 @@
 import ./description { Case, Field, MalformedSchema }
 import ./faithful { are_same_aliases }
 import ./graph { TypeId }
-import ./resolve { Origin, place_of }
+import ./resolve { Origin, parents_come_first, place_of }
 
 // A field or a case.
 pub data Member { name: Text, aliases: List<Text> }
@@ -65,6 +65,7 @@ spec fn Names.lead_to(self, aliases: [Text], name: Str) -> Bool {
 }
 
 pub fn Names.add(edit self, name: Str, origins: [Origin], at: ProofOnly<Size>) {
+  proved require parents_come_first(origins) and @of_type < origins.size
   proved require at < @members.size and @members[at].name == name and @has_names(at)
   claim if succeeds { @has_names(at + 1) } else { not are_apart(@members) }
 
@@ -86,6 +87,7 @@ pub fn Names.add_aliases(
   origins: [Origin],
   at: ProofOnly<Size>,
 ) -> List<Text> {
+  proved require parents_come_first(origins) and @of_type < origins.size
   proved require at < @members.size
     and @members[at].name == name
     and @members[at].aliases == aliases

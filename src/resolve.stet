@@ -13,6 +13,10 @@ import ./well_formed { are_sound, are_well_formed, covers_definitions, is_sound,
 // Where a type was written: at the top of a description, or inside an earlier type.
 pub data Origin { parent: TypeId?, label: Text }
 
+pub spec fn parents_come_first(origins: [Origin]) -> Bool {
+  every id, origin in origins { (origin.parent else -1) < id }
+}
+
 pub data Resolved {
   root: TypeId,
   nodes: List<Node>,
@@ -30,6 +34,8 @@ type Numbering {
   types: ProofOnly<List<Type>>,
 }
   claim @types.size == @origins.size and ends_with(@types, @waiting.items())
+  claim every type in @types { type is not :named(_) }
+  claim parents_come_first(@origins)
   claim are_numbered(@definitions, @types, @named)
   claim every definition in @definitions { @named.has(definition.name) }
 
@@ -46,7 +52,10 @@ spec fn are_numbered(definitions: [Definition], types: [Type], named: Map<Text, 
 
 pub fn resolve(take root: Type, take definitions: List<Definition>) -> Resolved {
   claim if succeeds { result.root < result.nodes.size == result.origins.size }
-  claim if succeeds { is_closed(result.nodes) }
+  claim if succeeds {
+    is_closed(result.nodes) and parents_come_first(result.origins)
+  }
+
   claim if succeeds {
     every node in result.nodes { aliases_are_not_names(node) }
   }
@@ -105,7 +114,8 @@ fn number_definitions(take definitions: List<Definition>) -> Numbering {
   var named = Map<Text, TypeId>(), synonyms = Map<Text, Text>()
   var origins = List<Origin>(), waiting = Deque<Type>()
   for at, definition in take definitions {
-    invariant origins.size == waiting.size
+    invariant origins.size == waiting.size and parents_come_first(origins)
+    invariant every numbered in waiting.items() { numbered is not :named(_) }
     invariant every done in written[..at] { named.has(done.name) or synonyms.has(done.name) }
     invariant are_numbered(written, waiting.items(), named)
     invariant are_synonyms(written, synonyms) and synonyms.size == synonym_count(written[..at])
@@ -225,6 +235,7 @@ spec fn Numbering.grew_from(self, before: Numbering) -> Bool {
 }
 
 fn Numbering.id_of(edit self, take type: Type, take origin: Origin) -> TypeId {
+  proved require (origin.parent else -1) < @origins.size
   claim if succeeds { result < @origins.size and @grew_from(old self) }
   claim if succeeds { stands_for(@definitions, @types, result, type) }
   claim if (old self).can_take(type) { succeeds and @has_sound_types() }
@@ -242,6 +253,7 @@ fn Numbering.id_of(edit self, take type: Type, take origin: Origin) -> TypeId {
 }
 
 fn Numbering.node_of(edit self, take type: Type, id: TypeId) -> Node {
+  proved require id < @origins.size and type is not :named(_)
   claim if succeeds {
     refers_below(result, @origins.size) and aliases_are_not_names(result)
   }
@@ -261,6 +273,7 @@ fn Numbering.node_of(edit self, take type: Type, id: TypeId) -> Node {
 }
 
 fn Numbering.fields_of(edit self, take fields: List<Field>, id: TypeId) -> Map<Text, FieldNode> {
+  proved require id < @origins.size
   claim if succeeds { are_field_nodes(@definitions, @types, result, fields) }
   claim if succeeds { are_apart(field_members(fields)) }
   claim if (old self).can_take(:record(fields)) { succeeds and @has_sound_types() }
@@ -314,6 +327,7 @@ fn Numbering.fields_of(edit self, take fields: List<Field>, id: TypeId) -> Map<T
 }
 
 fn Numbering.cases_of(edit self, take cases: List<Case>, id: TypeId) -> Cases {
+  proved require id < @origins.size
   claim if succeeds { are_payloads(@definitions, @types, result.payloads, cases) }
   claim if succeeds { are_case_aliases(result, cases) }
   claim if succeeds { are_apart(case_members(cases)) }
@@ -358,8 +372,12 @@ fn Numbering.cases_of(edit self, take cases: List<Case>, id: TypeId) -> Cases {
 
 // Says where a type was written, as in `Player.bag[]:potion`.
 pub fn place_of(origins: [Origin], origin: Origin) -> Text {
+  proved require parents_come_first(origins) and (origin.parent else -1) < origins.size
+  claim never panics
+
   var labels: List<Text> = [origin.label], parent = origin.parent
   while parent is some(id) {
+    invariant (parent else -1) < origins.size
     decreases parent else -1
 
     labels.push(origins[id].label)

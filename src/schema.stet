@@ -6,7 +6,7 @@ import ./graph {
   InvalidValue, Node, TypeId, aliases_are_not_names, find_invalid, is_closed, is_valid,
 }
 import ./meaning { graph_has_same_values, is_value_of }
-import ./resolve { Origin, Resolved, place_of, resolve }
+import ./resolve { Origin, Resolved, parents_come_first, place_of, resolve }
 import ./samples { Sample, are_samples, find_samples, valid_value_has_sample }
 import ./value { Value }
 import ./well_formed { is_well_formed, only_defaults_are_left }
@@ -22,6 +22,7 @@ pub type Schema {
 }
   claim is_faithful(@description.definitions, @types, @nodes)
   claim stands_for(@description.definitions, @types, @root, @description.root)
+  claim parents_come_first(@origins)
   claim are_samples(@nodes, @samples)
   claim @root < @nodes.size == @origins.size and is_closed(@nodes)
   claim every node in @nodes {
@@ -46,6 +47,7 @@ pub fn Schema.new(take root: Type, take definitions: List<Definition> = []) -> S
   }
 
   claim terminates
+  claim never panics
 
   description: ProofOnly<Description> = proof_only(Description { root, definitions })
   resolved = resolve(root, definitions)

@@ -7,6 +7,7 @@ import ./src/changes
 import ./src/description
 import ./src/example
 import ./src/graph
+import ./src/identity
 import ./src/nearest
 import ./src/plan
 import ./src/primitive
@@ -39,8 +40,10 @@ pub fn check(older: Schema, newer: Schema, widenings: Widenings = Widenings.noth
   // No other example has a shorter path.
   claim if result is :breaking(found) { nearest.is_nearest(comparison, found) }
 
-  // Identical schemas get a plan that changes nothing.
-  claim if identical(older, newer) { result is :compatible(found) and found.is_identity }
+  // Identical schemas get a plan that changes nothing, as do any two with the same graph.
+  claim if identical(older, newer) or identity.is_mirror(comparison) {
+    result is :compatible(found) and found.is_identity
+  }
 
   // It always answers.
   claim terminates

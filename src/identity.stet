@@ -64,8 +64,10 @@ pub proof fn reads_as_itself(
   }
 }
 
+// The two schemas have the same graph, however they were written.
 pub spec fn is_mirror(comparison: Comparison) -> Bool {
-  identical(comparison.older, comparison.newer)
+  comparison.older.root == comparison.newer.root
+    and identical(comparison.older.nodes, comparison.newer.nodes)
 }
 
 // Comparing a type with itself gives a step that changes nothing, and only leads to more such

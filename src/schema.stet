@@ -54,17 +54,7 @@ pub fn Schema.new(take root: Type, take definitions: List<Definition> = []) -> S
   proof only_defaults_are_left(
     description.root, description.definitions, resolved.root, resolved.types, resolved.nodes,
   )
-  for id, node in resolved.nodes {
-    :record(fields) = node else continue
-    for name, field in fields {
-      default = field.default else continue
-      if find_invalid(resolved.nodes, field.type, default) is some(invalid) {
-        place = "{place_of(resolved.origins, resolved.origins[id])}.{name}"
-        fail MalformedSchema { place, fault: :invalid_default(invalid) }
-      }
-    }
-  }
-
+  refuse_invalid_defaults(resolved.nodes, resolved.origins)
   samples = find_samples(resolved.nodes)
   Schema {
     root: resolved.root,
@@ -73,6 +63,24 @@ pub fn Schema.new(take root: Type, take definitions: List<Definition> = []) -> S
     origins: resolved.origins,
     description,
     types: resolved.types,
+  }
+}
+
+fn refuse_invalid_defaults(nodes: [Node], origins: [Origin]) fails MalformedSchema {
+  proved require is_closed(nodes) and origins.size == nodes.size and parents_come_first(origins)
+  claim succeeds == every node in nodes { defaults_are_valid(nodes, node) }
+
+  for id, node in nodes {
+    invariant every done in nodes[..id] { defaults_are_valid(nodes, done) }
+
+    :record(fields) = node else continue
+    for name, field in fields {
+      default = field.default else continue
+      if find_invalid(nodes, field.type, default) is some(invalid) {
+        place = "{place_of(origins, origins[id])}.{name}"
+        fail MalformedSchema { place, fault: :invalid_default(invalid) }
+      }
+    }
   }
 }
 

@@ -40,7 +40,6 @@ pub proof fn graph_has_same_values(
 
   prove is_node_of(definitions, types, nodes[id], types[id])
 
-  unfold is_node_of(definitions, types, nodes[id], types[id])
   weight_of_record(value)
   match (types[id], nodes[id], value) {
     (:list(item_type), :list(item_id), :list(items)) => {

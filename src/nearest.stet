@@ -72,7 +72,6 @@ pub proof fn nothing_breaks_sooner(
   claim is_clear_above(comparison, depth_of(trail.value_at(next)))
 
   depth = depth_of(trail.value_at(next))
-  prove is_searched(comparison, trail, steps, depth)
   prove every other: Example {
     if is_example(comparison, other) { other.path.size >= depth }
   } by {
@@ -99,8 +98,6 @@ proof fn short_path_is_clear(
   require is_valid(comparison.older.nodes, pair.older, value)
   decreases path.size
   claim not leads_to_trouble(comparison, pair, value, path, reason)
-
-  prove steps.has(pair) and is_step(comparison, pair, steps[pair])
 
   step_rules_out_trouble(comparison, pair, steps[pair], value, reason)
   if path.first() is some(part) and value.child(part) is some(inner) {

@@ -164,7 +164,6 @@ proof fn pair_reads_as_described(
     }
     (:variant(old_cases), :variant(new_cases), :case(name, payload), :case(_, filled)) => {
       if old_node is :variant(old_nodes) and new_node is :variant(new_nodes) {
-        target_is_as_written(comparison.newer, new_nodes, new_cases, name)
         prove every source in old_cases {
           every target in new_cases {
             child = Pair {
@@ -228,8 +227,6 @@ proof fn sources_are_as_written(
   claim are_sources(sources_of(field.name, node, old_nodes), field, old_fields)
 
   sources = sources_of(field.name, node, old_nodes)
-  prove ([field.name] + node.aliases).all_distinct(name => name)
-  prove sources.all_distinct(name => name)
   prove every name in sources {
     any source in old_fields { source.name == name }
   }
@@ -238,14 +235,5 @@ proof fn sources_are_as_written(
     sources.has(source.name) == answers_to(field.name, field.aliases, source.name)
   }
 
-  prove if sources.size > 0 { sources.has(sources[0]) }
   prove if sources.size > 1 { sources.has(sources[1]) and sources[0] != sources[1] }
-}
-
-proof fn target_is_as_written(newer: Schema, nodes: Cases, cases: [Case], name: Text) {
-  require are_payloads(newer.description.definitions, newer.types, nodes.payloads, cases)
-  require are_case_aliases(nodes, cases)
-  claim every case in cases {
-    (target_of(name, nodes) == case.name) == answers_to(case.name, case.aliases, name)
-  }
 }

@@ -70,7 +70,6 @@ pub fn resolve(take root: Type, take definitions: List<Definition>) -> Resolved 
   claim terminates
 
   var numbering = number_definitions(definitions), nodes = List<Node>()
-  spec defined: List<Type> = numbering.types
   root_id = numbering.id_of(root, Origin { parent: none, label: "$" })
   while numbering.waiting.pop_front() is some(type) {
     invariant root_id < numbering.origins.size == nodes.size + numbering.waiting.size
@@ -78,10 +77,7 @@ pub fn resolve(take root: Type, take definitions: List<Definition>) -> Resolved 
       refers_below(node, numbering.origins.size) and aliases_are_not_names(node)
     }
 
-    invariant identical(numbering.definitions, old definitions)
-    invariant starts_with(numbering.types, defined)
     invariant if is_well_formed(old root, old definitions) { numbering.has_sound_types() }
-    invariant stands_for(old definitions, numbering.types, root_id, old root)
     invariant every id, node in nodes {
       is_node_of(old definitions, numbering.types, node, numbering.types[id])
     }
@@ -130,14 +126,11 @@ fn number_definitions(take definitions: List<Definition>) -> Numbering {
       }
     }
 
-    invariant if are_well_formed(written) { are_sound(written, waiting.items()) }
-
     Definition { name, type } = take definition
     if named.has(name) or synonyms.has(name) {
       fail MalformedSchema { place: name, fault: :duplicate_type }
     }
 
-    prove identical(definition_of(written, name), some(type))
     proof name_means_its_definition(written, name)
     if type is :named(other) {
       synonyms[name] = other
@@ -154,7 +147,6 @@ fn number_definitions(take definitions: List<Definition>) -> Numbering {
       named.has(definition.name) or _rest.has(definition.name)
     }
 
-    proof name_means_its_definition(written, name)
     follow_synonyms(name, synonyms, edit named, proof_only(written), proof_only(waiting.items()))
   }
 
@@ -290,11 +282,7 @@ fn Numbering.fields_of(edit self, take fields: List<Field>, id: TypeId) -> Map<T
 
   spec members = field_members(fields)
   var names = Names { of_type: id, members: proof_only(members) }, nodes = Map<Text, FieldNode>()
-  for at, field in fields {
-    invariant identical(names.members, members) and names.has_names(at) and names.aliases.is_empty()
-
-    names.add(field.name, @origins, proof_only(at))
-  }
+  for at, field in fields { names.add(field.name, @origins, proof_only(at)) }
 
   for at, field in take fields {
     invariant @work_left()
@@ -305,15 +293,12 @@ fn Numbering.fields_of(edit self, take fields: List<Field>, id: TypeId) -> Map<T
         and every alias in node.aliases { not names.own.has(alias) }
     }
 
-    invariant identical(names.members, members)
+    // Every name is known before any alias is added, so an alias can't take a later field's name.
     invariant names.has_names(members.size) and names.has_aliases(at)
-    invariant @grew_from(old self)
     invariant if (old self).can_take(:record(old fields)) { @has_sound_types() }
     invariant are_field_nodes(@definitions, @types, nodes, (old fields)[..at])
 
     Field { name, type, default, aliases } = take field
-    prove members[at].name == name
-    prove every earlier in 0..at { nodes.key_at(earlier) == members[earlier].name }
     prove not nodes.has(name)
     nodes[name] = FieldNode {
       type: @id_of(type, Origin { parent: id, label: ".{name}" }),
@@ -322,7 +307,6 @@ fn Numbering.fields_of(edit self, take fields: List<Field>, id: TypeId) -> Map<T
     }
   }
 
-  proof added_members_are_apart(names)
   nodes
 }
 
@@ -352,16 +336,12 @@ fn Numbering.cases_of(edit self, take cases: List<Case>, id: TypeId) -> Cases {
   for at, case in take cases {
     invariant @work_left()
       <= (old self).work_left() + (old cases)[..at].sum(done => done.payload.weight())
-    invariant identical(names.members, members)
     invariant names.has_names(members.size) and names.has_aliases(at)
-    invariant @grew_from(old self)
     invariant if (old self).can_take(:variant(old cases)) { @has_sound_types() }
     invariant are_payloads(@definitions, @types, payloads, (old cases)[..at])
 
     Case { name, payload, aliases } = take case
-    prove members[at].name == name
     prove every earlier in 0..at { payloads.key_at(earlier) == members[earlier].name }
-    prove not payloads.has(name)
     _ = names.add_aliases(name, aliases, @origins, proof_only(at))
     payloads[name] = @id_of(payload, Origin { parent: id, label: ":{name}" })
   }
@@ -377,7 +357,6 @@ pub fn place_of(origins: [Origin], origin: Origin) -> Text {
 
   var labels: List<Text> = [origin.label], parent = origin.parent
   while parent is some(id) {
-    invariant (parent else -1) < origins.size
     decreases parent else -1
 
     labels.push(origins[id].label)

@@ -71,8 +71,6 @@ fn refuse_invalid_defaults(nodes: [Node], origins: [Origin]) fails MalformedSche
   claim succeeds == every node in nodes { defaults_are_valid(nodes, node) }
 
   for id, node in nodes {
-    invariant every done in nodes[..id] { defaults_are_valid(nodes, done) }
-
     :record(fields) = node else continue
     for name, field in fields {
       default = field.default else continue

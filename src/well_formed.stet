@@ -69,6 +69,8 @@ pub proof fn only_defaults_are_left(
 
   if has_valid_defaults {
     numbered_type_is_sound(definitions, types, nodes, root_id, root)
+
+    // The same goes for each definition, through its own node.
     prove every definition in definitions {
       every id in 0..types.size {
         if stands_for(definitions, types, id, definition.type) {
@@ -82,7 +84,6 @@ pub proof fn only_defaults_are_left(
 
   if are_sound(definitions, types) {
     prove every id, node in nodes { defaults_are_valid(nodes, node) } by {
-      prove is_sound(definitions, types[id])
       defaults_agree(definitions, types, nodes, id)
     }
   }
@@ -100,9 +101,6 @@ proof fn numbered_type_is_sound(
   decreases type.weight()
   claim is_sound(definitions, type)
 
-  prove is_node_of(definitions, types, nodes[id], types[id])
-
-  unfold is_node_of(definitions, types, nodes[id], types[id])
   match (type, nodes[id]) {
     (:list(item), :list(item_id)) =>
       numbered_type_is_sound(definitions, types, nodes, item_id, item)
@@ -129,9 +127,6 @@ proof fn defaults_agree(definitions: [Definition], types: [Type], nodes: [Node],
     else => true
   }
 
-  prove is_node_of(definitions, types, nodes[id], types[id])
-
-  unfold is_node_of(definitions, types, nodes[id], types[id])
   if types[id] is :record(fields) and nodes[id] is :record(field_nodes) {
     prove every at, field in fields {
       if field.default is some(default) {

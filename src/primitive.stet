@@ -98,6 +98,7 @@ pub fn Primitive.widens_to(self, target: Primitive) -> Bool {
 pub fn widened(value: Value, target: Primitive) -> Value {
   // An integer stays the same number in a wider integer type, and text becomes its own bytes.
   claim if target.holds(value) { identical(result, value) }
+  claim if value is :int(_) and target is not (:float32 | :float64) { identical(result, value) }
   claim if value is :text(text) and target is :bytes {
     result is :bytes(bytes) and bytes == text.bytes
   }

@@ -15,6 +15,14 @@ test "a value is written out in full, or abbreviated" {
   expect "{Value.list_of([:bool(true), :float32(0.5), :float64(2.25)])}" == "[true, 0.5, 2.25]"
 }
 
+test "a long text, run of bytes or name is abbreviated too" {
+  long = "a".repeat(1000)
+  expect Value.text(long).abbreviated(5) == `"aaaa...`
+  expect Value.bytes(copy long.bytes).abbreviated(5) == "<6161..."
+  expect Value.case_of(long).abbreviated(5) == "aaaaa..."
+  expect Value.record_of([(long, :int(1))]).abbreviated(5) == `{aaaa...`
+}
+
 test "a path leads to a part of a value, or to nothing" {
   path: List<Part> = [:field("bag"), :item(1), :case("gold")]
   expect path_text(path) == "$.bag[1]:gold"

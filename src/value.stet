@@ -44,6 +44,8 @@ type Piece = literal(Text) | value(Value)
 
 // Writes the value out, but stops with "..." once the text has reached about max_size bytes.
 pub fn Value.abbreviated(self, max_size: Int) -> Text {
+  claim result.size <= max(max_size, 0) + "...".size
+
   var out = "", pending: List<Piece> = [:value(self)]
   while pending.pop() is some(piece) {
     if out.size >= max_size { return out + "..." }

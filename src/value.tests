@@ -23,6 +23,14 @@ test "a long text, run of bytes or name is abbreviated too" {
   expect Value.record_of([(long, :int(1))]).abbreviated(5) == `{aaaa...`
 }
 
+test "an abbreviation is as much of the whole text as fits" (value: Value) {
+  whole = "{value}"
+  expect value.abbreviated(whole.size) == whole
+  for max_size in [-1, 0, 1, whole.size / 2, whole.size - 1].filter(size => size < whole.size) {
+    expect value.abbreviated(max_size) == "{whole.first_bytes(max_size)}..."
+  }
+}
+
 test "a path leads to a part of a value, or to nothing" {
   path: List<Part> = [:field("bag"), :item(1), :case("gold")]
   expect path_text(path) == "$.bag[1]:gold"

@@ -42,17 +42,18 @@ Value is Shown {
 
 type Piece = literal(Text) | value(Value)
 
-// Writes the value out, but stops with "..." once the text has reached about max_size bytes.
+// Writes the value out, or if that takes more than max_size bytes, as much as fits and then "...".
 pub fn Value.abbreviated(self, max_size: Int) -> Text {
   claim result.size <= max(max_size, 0) + "...".size
 
   var out = "", pending: List<Piece> = [:value(self)]
   while pending.pop() is some(piece) {
-    if out.size >= max_size { return out + "..." }
     match piece {
       :literal(text) => out.add(text)
       :value(value) => pending.append(pieces_of(value).reversed())
     }
+
+    if out.size > max_size { return out.first_bytes(max_size) + "..." }
   }
 
   out

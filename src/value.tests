@@ -11,13 +11,14 @@ fn player() -> Value {
 
 test "a value is written out in full, or abbreviated" {
   expect "{player()}" == `{name: "Ann \"A\"", bag: [key, gold(-7)], skin: <00ff>}`
-  expect player().abbreviated(20) == `{name: "Ann \"A\"", bag: ...`
+  expect player().abbreviated(20) == `{name: "Ann \"A\"", ...`
   expect "{Value.list_of([:bool(true), :float32(0.5), :float64(2.25)])}" == "[true, 0.5, 2.25]"
 }
 
 test "a long text, run of bytes or name is abbreviated too" {
   long = "a".repeat(1000)
   expect Value.text(long).abbreviated(5) == `"aaaa...`
+  expect Value.text("ééé").abbreviated(4) == `"é...`
   expect Value.bytes(copy long.bytes).abbreviated(5) == "<6161..."
   expect Value.case_of(long).abbreviated(5) == "aaaaa..."
   expect Value.record_of([(long, :int(1))]).abbreviated(5) == `{aaaa...`

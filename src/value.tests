@@ -1,4 +1,3 @@
-import sim
 import tasks
 
 fn player() -> Value {
@@ -47,12 +46,13 @@ test "records are equal whatever the order of their fields" {
     == Value.record_of([("b", :int(2)), ("a", :int(1))])
 }
 
-test "a record that names a field twice panics, even if the two agree" {
-  second: Value = :int(each(1, 2))
-  sim.allow_panics(1)
-  expect tasks.isolated(() => Value.record_of([
-    ("a", :int(1)),
-    ("b", :int(0)),
-    ("a", second),
-  ])) fails tasks.StopReport { .. }
+// A panic is contained here only so that this compiles while record_of can't fail.
+fn refusal(fields: [(Text, Value)]) -> Text {
+  _ = tasks.isolated(() => Value.record_of(fields)) catch e { return "{e}" }
+  "accepted"
+}
+
+test "a record that names a field twice is refused, even if the two agree" {
+  fields: List<(Text, Value)> = [("b", :int(0)), ("a", :int(1)), ("c", :int(0))]
+  expect refusal(fields + [("a", :int(each(1, 2)))]) == "a record has two fields named a"
 }

@@ -31,4 +31,3 @@
 - A definition that the root doesn't use still has to be well formed, but isn't compared.
 - If several things would break, the example shows one that's nearest the root.
 - A converted record has its fields in the new schema's order, unless the plan is an identity.
-- `Value.record_of` panics if it's given one name twice.

@@ -85,5 +85,6 @@ pub type CaseStep = step.CaseStep
 pub type MalformedSchema = description.MalformedSchema
 pub type Fault = description.Fault
 pub type LossyWidening = primitive.LossyWidening
+pub type DuplicateField = value.DuplicateField
 pub type InvalidValue = graph.InvalidValue
 pub type Flaw = graph.Flaw

@@ -18,24 +18,40 @@ pub type Value =
 
 pub fn Value.list_of(take items: List<Value>) -> Value { :list(Frozen.of(items)) }
 
-// The order of the fields doesn't matter. To name one twice is a mistake, and panics.
-pub fn Value.record_of(take fields: List<(Text, Value)>) -> Value {
-  // No field is lost, and none is made up.
-  claim result is :record(entries)
-    and entries.size == fields.size
-    and every field in fields { identical(entries.get(field.0), some(field.1)) }
+pub data DuplicateField { name: Text }
 
-  // The fields may come from a damaged file.
+DuplicateField is Shown {
+  fn text(self) -> Text { "a record has two fields named {@name}" }
+}
+
+// The order of the fields doesn't matter.
+pub fn Value.record_of(take fields: List<(Text, Value)>) -> Value fails DuplicateField {
+  // The fields may come from a damaged file, so a repeated name is refused, and nothing else is.
+  claim succeeds == fields.all_distinct(field => field.0)
   claim never panics
 
-  count = fields.size
-  by_name = Map.of_pairs(fields)
-  if by_name.size != count { panic("a record can't have two fields with the same name") }
+  // No field is lost, and none is made up.
+  claim if succeeds {
+    result is :record(entries)
+      and entries.size == fields.size
+      and every field in fields { identical(entries.get(field.0), some(field.1)) }
+  }
+
+  var by_name = Map<Text, Value>()
+  for at, (name, value) in take fields {
+    invariant by_name.size == at and every done, field in (old fields)[..at] {
+      by_name.key_at(done) == field.0 and identical(by_name.value_at(done), field.1)
+    }
+
+    if by_name.has(name) { fail DuplicateField { name } }
+    by_name[name] = value
+  }
+
   :record(Frozen.of(by_name))
 }
 
 // A case that holds nothing has the record with no fields as its payload.
-pub fn Value.case_of(take name: Text, take payload: Value = Value.record_of([])) -> Value {
+pub fn Value.case_of(take name: Text, take payload: Value = :record(Frozen.of(Map()))) -> Value {
   :case(name, Frozen.of(payload))
 }
 

@@ -1,5 +1,3 @@
-import tasks
-
 fn player() -> Value {
   Value.record_of([
     ("name", :text("Ann \"A\"")),
@@ -46,13 +44,9 @@ test "records are equal whatever the order of their fields" {
     == Value.record_of([("b", :int(2)), ("a", :int(1))])
 }
 
-// A panic is contained here only so that this compiles while record_of can't fail.
-fn refusal(fields: [(Text, Value)]) -> Text {
-  _ = tasks.isolated(() => Value.record_of(fields)) catch e { return "{e}" }
-  "accepted"
-}
-
 test "a record that names a field twice is refused, even if the two agree" {
   fields: List<(Text, Value)> = [("b", :int(0)), ("a", :int(1)), ("c", :int(0))]
-  expect refusal(fields + [("a", :int(each(1, 2)))]) == "a record has two fields named a"
+  expect Value.record_of(fields + [("a", :int(each(1, 2)))]) fails DuplicateField { name: "a" }
 }
+
+expect "{DuplicateField { name: "a" }}" == "a record has two fields named a"

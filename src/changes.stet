@@ -2,6 +2,7 @@
 
 import ./plan { Plan }
 import ./primitive { Primitive }
+import ./rules { Pair }
 import ./step { FieldStep, Step }
 import ./value { Value }
 
@@ -46,24 +47,48 @@ spec fn does(step: Step, action: Action) -> Bool {
   }
 }
 
+// The change says what this pair's step does, and where the pair's types were written.
+spec fn reports(plan: Plan, change: Change, pair: Pair, action: Action) -> Bool {
+  plan.comparison.has(pair)
+    and change.old_place == plan.comparison.older.place(pair.older)
+    and change.new_place == plan.comparison.newer.place(pair.newer)
+    and identical(change.action, action)
+}
+
 // Lists each change once, however many values it applies to, starting nearest the root.
 pub fn changes_of(plan: Plan) -> List<Change> {
-  // Whatever a step does is listed, and nothing else is, so no field is dropped in silence.
-  claim every action: Action {
-    (any change in result { identical(change.action, action) })
-      == any _, step in plan.steps { does(step, action) }
+  // Whatever a step does is listed at that step's place, so no field is dropped in silence, even if
+  // another record drops one of the same name.
+  claim every pair, step in plan.steps {
+    every action: Action {
+      if does(step, action) {
+        any change in result { reports(plan, change, pair, action) }
+      }
+    }
   }
+
+  // Nothing else is listed.
+  claim every change in result {
+    any pair, step in plan.steps {
+      does(step, change.action) and reports(plan, change, pair, change.action)
+    }
+  }
+
+  claim terminates
+  claim never panics
 
   var changes = List<Change>()
   for pair, step in plan.steps {
     invariant every change in changes {
-      any _, listed in plan.steps { does(listed, change.action) }
+      any done, listed in plan.steps {
+        does(listed, change.action) and reports(plan, change, done, change.action)
+      }
     }
 
     invariant every done, listed in plan.steps {
       every action: Action {
         if not _rest.has(done) and does(listed, action) {
-          any change in changes { identical(change.action, action) }
+          any change in changes { reports(plan, change, done, action) }
         }
       }
     }

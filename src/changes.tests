@@ -36,3 +36,13 @@ test "a plan lists each change once, with where it is in both schemas" {
 
   expect plan_for(older, older).changes() == []
 }
+
+fn home_and_work(address: Type) -> Schema {
+  Schema.new(:record([field("home", address), field("work", address)]))
+}
+
+test "the same change in two places is listed for each" {
+  plan = plan_for(home_and_work(:record([field("fax", text)])), home_and_work(:record([])))
+  expect plan.changes().map(change => "{change}")
+    == ["$.home: drop field fax", "$.work: drop field fax"]
+}

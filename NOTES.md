@@ -6,6 +6,9 @@
   whose alias was forgotten therefore passes if the field has a default, as a drop and an addition.
 - **May two old cases merge into one new case?** Here they may, if the new case's aliases ask for
   it, since each old value still has just one reading. Two old *fields* may not.
+- **Should every record that comes out be in the new schema's order?** Here a default isn't, and nor
+  is a value whose schema only reordered its fields. An encoder that wrote fields by position would
+  swap them without warning. The alternative is to rebuild those records too.
 
 ## Rules that must always hold
 1. If I get a plan, it converts every valid old value, and what comes out is valid under the new
@@ -30,4 +33,5 @@
   is repeated, or is the member's own name, is ignored.
 - A definition that the root doesn't use still has to be well formed, but isn't compared.
 - If several things would break, the example shows one that's nearest the root.
-- A converted record has its fields in the new schema's order, unless the plan is an identity.
+- A converted record has its fields in the new schema's order, unless the plan is an identity. A
+  default keeps the order that it was written in.

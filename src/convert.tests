@@ -1,4 +1,4 @@
-import ./description { Field }
+import ./description { Field, Type }
 import ./graph { InvalidValue }
 import ./helpers { case, chain, define, field, int32, int8, plan_for, text }
 import ./schema { Schema }
@@ -27,6 +27,14 @@ test "fields and cases are renamed, filled, dropped and widened" {
     ("lives", :int(3)),
     ("bag", Value.list_of([Value.case_of("coins", :float32(-5.0)), Value.case_of("key")])),
   ])
+}
+
+test "a default is put in as it was written, even with its fields in another order" {
+  point: Type = :record([field("x", int8), field("y", int8)])
+  default = Value.record_of([("y", :int(2)), ("x", :int(1))])
+  newer = Schema.new(:record([Field { name: "at", type: point, default }]))
+  expect "{plan_for(Schema.new(:record([])), newer).convert(Value.record_of([]))}"
+    == `{at: {y: 2, x: 1}}`
 }
 
 test "an invalid value is refused, even for a flaw in a field that's dropped" {

@@ -9,6 +9,10 @@
 - **Should every record that comes out be in the new schema's order?** Here a default isn't, and nor
   is a value whose schema only reordered its fields. An encoder that wrote fields by position would
   swap them without warning. The alternative is to rebuild those records too.
+- **Should a change's place be data, and not text?** Names are written into it as they are, so a
+  field named `a.b` and the field `b` inside `a` are both `$.a.b`, and a policy that tests places
+  can't tell them apart. Quoting odd names would settle that. A `Pair` in each change would too, and
+  would spare writing out a long place for each change in a deeply nested type.
 
 ## Rules that must always hold
 1. If I get a plan, it converts every valid old value, and what comes out is valid under the new

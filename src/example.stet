@@ -131,11 +131,10 @@ pub fn example_of(
   claim is_example(comparison, result)
   claim result.path.size == depth_of(trail.value_at(start))
 
+  // The troublesome value is already an example for its own pair.
   proof trouble_is_unreadable(comparison, trail.key_at(start), trouble.value, trouble.reason)
   var value = copy trouble.value, upward = List<Part>(), at = start
   while trail.value_at(at) is some(arrival) {
-    invariant at < trail.size
-
     // The value so far is an example for the pair that the walk has got up to.
     invariant breaks(comparison, trail.key_at(at), value, upward.reversed(), trouble.reason)
     invariant upward.size + depth_of(trail.value_at(at)) == depth_of(trail.value_at(start))

@@ -337,7 +337,6 @@ fn Numbering.cases_of(edit self, take cases: List<Case>, id: TypeId) -> Cases {
     invariant @work_left()
       <= (old self).work_left() + (old cases)[..at].sum(done => done.payload.weight())
     invariant names.has_names(members.size) and names.has_aliases(at)
-    invariant if (old self).can_take(:variant(old cases)) { @has_sound_types() }
     invariant are_payloads(@definitions, @types, payloads, (old cases)[..at])
 
     Case { name, payload, aliases } = take case

@@ -1,18 +1,7 @@
 # Notes
 
 ## Open questions about the spec
-- **Is removing a field a breaking change?** The spec asks for lossless widenings, but only that old
-  data be *readable*. Here a removed field is dropped, as in Avro, and the plan says so. A rename
-  whose alias was forgotten therefore passes if the field has a default, as a drop and an addition.
-- **May two old cases merge into one new case?** Here they may, if the new case's aliases ask for
-  it, since each old value still has just one reading. Two old *fields* may not.
-- **Should every record that comes out be in the new schema's order?** Here a default isn't, and nor
-  is a value whose schema only reordered its fields. An encoder that wrote fields by position would
-  swap them without warning. The alternative is to rebuild those records too.
-- **Should a change's place be data, and not text?** Names are written into it as they are, so a
-  field named `a.b` and the field `b` inside `a` are both `$.a.b`, and a policy that tests places
-  can't tell them apart. Quoting odd names would settle that. A `Pair` in each change would too, and
-  would spare writing out a long place for each change in a deeply nested type.
+None.
 
 ## Rules that must always hold
 1. If I get a plan, it converts every valid old value, and what comes out is valid under the new
@@ -25,6 +14,10 @@
 5. A type with no finite values never causes a false alarm.
 6. Checking always ends, even on recursive types.
 7. A malformed schema is refused, and an ambiguous alias is never settled by a guess.
+8. Marks only turn breaks into plans. If I get a plan with the marks taken off, then with them I get
+   the same changes and the same converted values.
+9. Wrapping loses nothing: my old value is inside, exactly once, read by the usual rules.
+10. Every promise about plans, examples and ending covers schemas with marks too.
 
 ## Other rules
 - Primitives are compared by type and not by value: `int32` to `int8` breaks even for data that
@@ -36,6 +29,13 @@
 - An alias can't be a sibling's name, so two fields can't swap names in one revision. An alias that
   is repeated, or is the member's own name, is ignored.
 - A definition that the root doesn't use still has to be well formed, but isn't compared.
-- If several things would break, the example shows one that's nearest the root.
-- A converted record has its fields in the new schema's order, unless the plan is an identity. A
-  default keeps the order that it was written in.
+- If several things would break, the example shows one that's nearest the root. Wraps don't count
+  toward that distance.
+- If a field beside a marked one has no default, and the value couldn't be read inside the marked
+  one either, the reason is the missing default.
+- An old type with no finite values isn't wrapped, so no wrap is listed for it (rule 8).
+- A wrap's new place is the wrapper's, and not that of the type inside it. It's listed before the
+  defaults beside it, and before what happens inside it.
+- An old schema's marks wrap nothing, but have to be well formed too.
+- A converted record has its fields in the new schema's order, unless the plan is an identity. So
+  does one that wraps a value. A default keeps the order that it was written in.

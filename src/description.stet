@@ -7,14 +7,29 @@ import ./value { Value }
 pub type Type =
   | primitive(Primitive)
   | list(Type)
+  // A list that's marked as a wrapper.
+  | wrapper_list(Type)
   | record(List<Field>)
   | variant(List<Case>)
   | named(Text)
 
 // Aliases are the names that a field or a case had in older schemas. The default fills the field
-// when the old record had it under none of those names.
-pub data Field { name: Text, type: Type, default: Value? = none, aliases: List<Text> = [] }
-pub data Case { name: Text, payload: Type = :record([]), aliases: List<Text> = [] }
+// when the old record had it under none of those names. `is_wrapper` marks the one field or case
+// that takes a whole old value, when its type has nothing in common with this one.
+pub data Field {
+  name: Text,
+  type: Type,
+  default: Value? = none,
+  aliases: List<Text> = [],
+  is_wrapper: Bool = false,
+}
+
+pub data Case {
+  name: Text,
+  payload: Type = :record([]),
+  aliases: List<Text> = [],
+  is_wrapper: Bool = false,
+}
 
 pub data Definition { name: Text, type: Type }
 
@@ -28,6 +43,8 @@ pub type Fault =
   | duplicate_name(Text)
   | ambiguous_alias(Text)
   | invalid_default(InvalidValue)
+  | two_marks(Text, Text)
+  | marked_default
 
 // `place` is written as in `Player.bag[]:potion`, and starts with `$` inside the root type.
 pub data MalformedSchema { place: Text, fault: Fault }
@@ -41,6 +58,8 @@ MalformedSchema is Shown {
       :duplicate_name(name) => "two fields or cases are named {name}"
       :ambiguous_alias(alias) => "two fields or cases answer to {alias}"
       :invalid_default(invalid) => "the default isn't valid: {invalid}"
+      :two_marks(first, second) => "both {first} and {second} are marked as the wrapper"
+      :marked_default => "a field that's marked as the wrapper can't have a default"
     }
 
     "{@place}: {fault}"
@@ -53,7 +72,7 @@ pub spec fn Type.weight(self) -> Int {
 
   match self {
     :primitive(_) | :named(_) => 1
-    :list(item) => 1 + item.weight()
+    :list(item) | :wrapper_list(item) => 1 + item.weight()
     :record(fields) => 1 + fields.sum(field => field.type.weight())
     :variant(cases) => 1 + cases.sum(case => case.payload.weight())
   }

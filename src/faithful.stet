@@ -19,7 +19,7 @@ pub spec fn is_node_of(definitions: [Definition], types: [Type], node: Node, typ
   opaque
   match (type, node) {
     (:primitive(written), :primitive(kept)) => kept == written
-    (:list(item), :list(id)) => stands_for(definitions, types, id, item)
+    (:list(item) | :wrapper_list(item), :list(id)) => stands_for(definitions, types, id, item)
     (:record(fields), :record(nodes)) =>
       are_apart(field_members(fields)) and are_field_nodes(definitions, types, nodes, fields)
     (:variant(cases), :variant(nodes)) => are_apart(case_members(cases))

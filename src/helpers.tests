@@ -17,6 +17,12 @@ pub fn case(name: Str, payload: Type = :record([]), aliases: [Text] = []) -> Cas
   Case { name, payload, aliases }
 }
 
+pub fn marked_field(name: Str, type: Type) -> Field { Field { name, type, is_wrapper: true } }
+
+pub fn marked_case(name: Str, payload: Type) -> Case { Case { name, payload, is_wrapper: true } }
+
+pub fn optional(type: Type) -> Type { :variant([case("none"), marked_case("some", type)]) }
+
 pub fn define(name: Str, type: Type) -> Definition { Definition { name, type } }
 
 // A linked list of `item`s, which has to be defined under `name`.
@@ -28,6 +34,11 @@ pub fn chain(name: Str, item: Type) -> Definition {
 // A record that holds itself, and so has no finite values.
 pub fn endless() -> Definition {
   define("Endless", :record([field("next", :named("Endless"))]))
+}
+
+pub fn refusal(root: Type, definitions: [Definition] = []) -> Text {
+  _ = Schema.new(root, definitions) catch e { return "{e}" }
+  "accepted"
 }
 
 pub fn plan_for(older: Schema, newer: Schema) -> Plan {

@@ -10,7 +10,7 @@ import ./value { Value, weight_of_record }
 pub spec fn is_value_of(definitions: [Definition], type: Type, value: Value) -> Bool {
   match (shape_of(definitions, type), value) {
     (some(:primitive(primitive)), _) => primitive.holds(value)
-    (some(:list(item_type)), :list(items)) => every item in items {
+    (some(:list(item_type) | :wrapper_list(item_type)), :list(items)) => every item in items {
       is_value_of(definitions, item_type, item)
     }
     (some(:record(fields)), :record(entries)) => (every field in fields { entries.has(field.name) })
@@ -42,7 +42,7 @@ pub proof fn graph_has_same_values(
 
   weight_of_record(value)
   match (types[id], nodes[id], value) {
-    (:list(item_type), :list(item_id), :list(items)) => {
+    (:list(item_type) | :wrapper_list(item_type), :list(item_id), :list(items)) => {
       prove every item in items {
         is_valid(nodes, item_id, item) == is_value_of(definitions, item_type, item)
       } by {

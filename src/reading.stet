@@ -37,10 +37,14 @@ spec fn is_read_as(
     } else {
       comparison.widenings.permits(source, target) and identical(output, widened(value, target))
     }
-    (:list(old_item), :list(new_item), :list(items), :list(outputs)) => outputs.size == items.size
-      and every at, item in items {
-        is_read_as(comparison, old_item, new_item, item, outputs[at])
-      }
+    (
+      :list(old_item) | :wrapper_list(old_item),
+      :list(new_item) | :wrapper_list(new_item),
+      :list(items),
+      :list(outputs),
+    ) => outputs.size == items.size and every at, item in items {
+      is_read_as(comparison, old_item, new_item, item, outputs[at])
+    }
     (:record(old_fields), :record(new_fields), :record(entries), :record(outputs)) => {
       has_no_others = every name, _ in outputs {
         any field in new_fields { field.name == name }
@@ -123,7 +127,12 @@ proof fn pair_reads_as_described(
   old_node = comparison.older.nodes[pair.older]
   new_node = comparison.newer.nodes[pair.newer]
   match (old_type, new_type, value, output) {
-    (:list(old_item), :list(new_item), :list(items), :list(outputs)) => {
+    (
+      :list(old_item) | :wrapper_list(old_item),
+      :list(new_item) | :wrapper_list(new_item),
+      :list(items),
+      :list(outputs),
+    ) => {
       if old_node is :list(old_id) and new_node is :list(new_id) and outputs.size == items.size {
         child = Pair { older: old_id, newer: new_id }
         prove every at, item in items {

@@ -6,6 +6,7 @@ import ./faithful {
   node_stays_faithful, stands_for, starts_with,
 }
 import ./graph { Cases, FieldNode, Node, TypeId, aliases_are_not_names, is_closed, refers_below }
+import ./marks { Mark, are_marks_of, find_mark }
 import ./members { Names, added_members_are_apart, are_apart, case_members, field_members }
 import ./names { definition_of, name_means_its_definition, shape_named, followed, synonym_count }
 import ./well_formed { are_sound, are_well_formed, covers_definitions, is_sound, is_well_formed }
@@ -20,6 +21,7 @@ pub spec fn parents_come_first(origins: [Origin]) -> Bool {
 pub data Resolved {
   root: TypeId,
   nodes: List<Node>,
+  marks: List<Mark?>,
   origins: List<Origin>,
   types: ProofOnly<List<Type>>,
 }
@@ -62,6 +64,7 @@ pub fn resolve(take root: Type, take definitions: List<Definition>) -> Resolved 
 
   // Nothing that was written is lost or misplaced.
   claim if succeeds { is_faithful(definitions, result.types, result.nodes) }
+  claim if succeeds { are_marks_of(result.marks, result.types) }
   claim if succeeds { stands_for(definitions, result.types, result.root, root) }
   claim if succeeds { covers_definitions(definitions, result.types) }
 
@@ -69,7 +72,7 @@ pub fn resolve(take root: Type, take definitions: List<Definition>) -> Resolved 
   claim if is_well_formed(root, definitions) { succeeds and are_sound(definitions, result.types) }
   claim terminates
 
-  var numbering = number_definitions(definitions), nodes = List<Node>()
+  var numbering = number_definitions(definitions), nodes = List<Node>(), marks = List<Mark?>()
   root_id = numbering.id_of(root, Origin { parent: none, label: "$" })
   while numbering.waiting.pop_front() is some(type) {
     invariant root_id < numbering.origins.size == nodes.size + numbering.waiting.size
@@ -86,6 +89,7 @@ pub fn resolve(take root: Type, take definitions: List<Definition>) -> Resolved 
 
     spec earlier: List<Type> = numbering.types
     prove identical(earlier[nodes.size], type)
+    marks.push(find_mark(type, nodes.size, numbering.origins))
     next = numbering.node_of(type, nodes.size)
     prove every id, node in nodes {
       is_node_of(old definitions, numbering.types, node, numbering.types[id])
@@ -96,7 +100,7 @@ pub fn resolve(take root: Type, take definitions: List<Definition>) -> Resolved 
     nodes.push(next)
   }
 
-  Resolved { root: root_id, nodes, types: numbering.types, origins: take numbering.origins }
+  Resolved { root: root_id, nodes, marks, types: numbering.types, origins: take numbering.origins }
 }
 
 // A definition that's only another name, as in `Id = Count`, shares that type's number.
@@ -257,7 +261,7 @@ fn Numbering.node_of(edit self, take type: Type, id: TypeId) -> Node {
 
   match take type {
     :primitive(primitive) => :primitive(primitive)
-    :list(item) => :list(@id_of(item, Origin { parent: id, label: "[]" }))
+    :list(item) | :wrapper_list(item) => :list(@id_of(item, Origin { parent: id, label: "[]" }))
     :record(fields) => :record(@fields_of(fields, id))
     :variant(cases) => :variant(@cases_of(cases, id))
     :named(_) => panic("a name is looked up, and never waits")
@@ -298,7 +302,7 @@ fn Numbering.fields_of(edit self, take fields: List<Field>, id: TypeId) -> Map<T
     invariant if (old self).can_take(:record(old fields)) { @has_sound_types() }
     invariant are_field_nodes(@definitions, @types, nodes, (old fields)[..at])
 
-    Field { name, type, default, aliases } = take field
+    Field { name, type, default, aliases, .. } = take field
     prove not nodes.has(name)
     nodes[name] = FieldNode {
       type: @id_of(type, Origin { parent: id, label: ".{name}" }),
@@ -339,7 +343,7 @@ fn Numbering.cases_of(edit self, take cases: List<Case>, id: TypeId) -> Cases {
     invariant names.has_names(members.size) and names.has_aliases(at)
     invariant are_payloads(@definitions, @types, payloads, (old cases)[..at])
 
-    Case { name, payload, aliases } = take case
+    Case { name, payload, aliases, .. } = take case
     prove every earlier in 0..at { payloads.key_at(earlier) == members[earlier].name }
     _ = names.add_aliases(name, aliases, @origins, proof_only(at))
     payloads[name] = @id_of(payload, Origin { parent: id, label: ":{name}" })

@@ -5,6 +5,7 @@ import ./faithful { is_faithful, stands_for }
 import ./graph {
   InvalidValue, Node, TypeId, aliases_are_not_names, find_invalid, is_closed, is_valid,
 }
+import ./marks { Mark, are_marks_of }
 import ./meaning { graph_has_same_values, is_value_of }
 import ./resolve { Origin, Resolved, parents_come_first, place_of, resolve }
 import ./samples { Sample, are_samples, find_samples, valid_value_has_sample }
@@ -14,6 +15,7 @@ import ./well_formed { is_well_formed, only_defaults_are_left }
 pub type Schema {
   internal readonly root: TypeId,
   internal readonly nodes: List<Node>,
+  internal readonly marks: List<Mark?>,
   internal readonly samples: List<Sample?>,
   origins: List<Origin>,
   // What the user wrote, and the part of it that each node was made from.
@@ -21,6 +23,7 @@ pub type Schema {
   internal readonly types: ProofOnly<List<Type>>,
 }
   claim is_faithful(@description.definitions, @types, @nodes)
+  claim are_marks_of(@marks, @types)
   claim stands_for(@description.definitions, @types, @root, @description.root)
   claim parents_come_first(@origins)
   claim are_samples(@nodes, @samples)
@@ -59,6 +62,7 @@ pub fn Schema.new(take root: Type, take definitions: List<Definition> = []) -> S
   Schema {
     root: resolved.root,
     nodes: resolved.nodes,
+    marks: resolved.marks,
     samples,
     origins: resolved.origins,
     description,

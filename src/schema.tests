@@ -1,10 +1,5 @@
 import ./description { Field }
-import ./helpers { case, chain, define, field, int8, text }
-
-fn refusal(root: Type, definitions: [Definition] = []) -> Text {
-  _ = Schema.new(root, definitions) catch e { return "{e}" }
-  "accepted"
-}
+import ./helpers { case, chain, define, field, int8, refusal, text }
 
 test "names may be recursive, come in any order, and stand for other names" {
   schema = Schema.new(

@@ -3,6 +3,7 @@
 import ./description { Definition, Field, Type }
 import ./faithful { is_faithful, is_node_of, stands_for }
 import ./graph { Node, is_valid }
+import ./marks { is_well_marked }
 import ./meaning { graph_has_same_values, is_value_of }
 import ./members { are_apart, case_members, field_members }
 import ./names { shape_of }
@@ -18,12 +19,12 @@ pub spec fn are_well_formed(definitions: [Definition]) -> Bool {
 }
 
 // In all that's written inside this type, each name leads to a type, no two members answer to one
-// name, and each default is valid.
+// name, each default is valid, and the marks are in order.
 pub spec fn is_sound(definitions: [Definition], type: Type) -> Bool {
-  match type {
+  is_well_marked(type) and match type {
     :primitive(_) => true
     :named(_) => shape_of(definitions, type) is not none
-    :list(item) => is_sound(definitions, item)
+    :list(item) | :wrapper_list(item) => is_sound(definitions, item)
     :record(fields) => are_apart(field_members(fields)) and every field in fields {
       is_sound(definitions, field.type) and default_fits(definitions, field)
     }
@@ -102,7 +103,7 @@ proof fn numbered_type_is_sound(
   claim is_sound(definitions, type)
 
   match (type, nodes[id]) {
-    (:list(item), :list(item_id)) =>
+    (:list(item) | :wrapper_list(item), :list(item_id)) =>
       numbered_type_is_sound(definitions, types, nodes, item_id, item)
     (:record(fields), :record(field_nodes)) => {
       defaults_agree(definitions, types, nodes, id)

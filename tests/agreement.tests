@@ -58,7 +58,7 @@ fn revised(edit rng: Rng, type: Type) -> Type {
   match type {
     :primitive(older) => :primitive(revised_primitive(edit rng, older))
     :named(_) => type
-    :list(item) => :list(revised(edit rng, item))
+    :list(item) | :wrapper_list(item) => :list(revised(edit rng, item))
     :record(fields) => {
       var revision = fields.filter(_ => rng.below(6) > 0).map(field => {
         (name, aliases) = revised_names(edit rng, field.name)

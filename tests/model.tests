@@ -44,8 +44,14 @@ fn primitive_holds(primitive: Primitive, value: Value) -> Bool {
   }
 }
 
-// Follows names to a type that isn't one, and returns none if there is none.
+// The type as it is without a list's mark, which only matters where a value is wrapped.
 fn Description.shape(self, type: Type) -> Type? {
+  found = try @followed(type)
+  if found is :wrapper_list(item) { :list(item) } else { found }
+}
+
+// Follows names to a type that isn't one, and returns none if there is none.
+fn Description.followed(self, type: Type) -> Type? {
   var found = copy type
   for _ in 0..=@definitions.size {
     :named(name) = found else return found
@@ -65,13 +71,16 @@ fn Description.is_sound(self, type: Type) -> Bool {
   match type {
     :primitive(_) => true
     :named(_) => @shape(type) is not none
-    :list(item) => @is_sound(item)
+    :list(item) | :wrapper_list(item) => @is_sound(item)
     :record(fields) => are_apart(fields.map(field => [field.name] + field.aliases))
+      and fields.count(field => field.is_wrapper) <= 1
+      and not fields.any(field => field.is_wrapper and field.default is not none)
       and fields.all(field => {
         @is_sound(field.type)
           and (field.default.map(default => @holds(field.type, default)) else true)
       })
     :variant(cases) => are_apart(cases.map(case => [case.name] + case.aliases))
+      and cases.count(case => case.is_wrapper) <= 1
       and cases.all(case => @is_sound(case.payload))
   }
 }
@@ -147,7 +156,7 @@ pub fn Description.values(self, type: Type, depth: Int) -> List<Value> {
         (fields[at].name, choices[at][pick % choices[at].size])
       })))
     }
-    :named(_) => panic("a shape is never a name")
+    :named(_) | :wrapper_list(_) => panic("a shape is never a name or a marked list")
   }
 }
 

@@ -45,6 +45,7 @@ pub type Fault =
   | invalid_default(InvalidValue)
   | two_marks(Text, Text)
   | marked_default
+  | circular_marks
 
 // `place` is written as in `Player.bag[]:potion`, and starts with `$` inside the root type.
 pub data MalformedSchema { place: Text, fault: Fault }
@@ -60,6 +61,7 @@ MalformedSchema is Shown {
       :invalid_default(invalid) => "the default isn't valid: {invalid}"
       :two_marks(first, second) => "both {first} and {second} are marked as the wrapper"
       :marked_default => "a field that's marked as the wrapper can't have a default"
+      :circular_marks => "its marks lead back to it, so it would wrap a value forever"
     }
 
     "{@place}: {fault}"

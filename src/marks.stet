@@ -2,11 +2,21 @@
 // play no part in which values are valid.
 
 import ./description { MalformedSchema, Type }
-import ./graph { TypeId }
+import ./graph { Node, TypeId }
 import ./resolve { Origin, parents_come_first, place_of }
 
 // Where a wrapper puts an old value: in a list of one item, or in this field or case.
 pub type Mark = list | field(Text) | case(Text)
+
+// The list's item, the marked field's type or the marked case's payload.
+pub fn marked_type(node: Node, mark: Mark?) -> TypeId? {
+  match (node, try mark) {
+    (:list(item), :list) => item
+    (:record(fields), :field(name)) => (try fields.get(name)).type
+    (:variant(cases), :case(name)) => cases.payloads.get(name)
+    else => none
+  }
+}
 
 // A record or a variant has at most one mark, and a marked field has no default.
 pub spec fn is_well_marked(type: Type) -> Bool {

@@ -1,5 +1,6 @@
 // A schema that's known to be well formed.
 
+import ./circles { are_ranks, rank_wrappers }
 import ./description { Definition, Description, MalformedSchema, Type }
 import ./faithful { is_faithful, stands_for }
 import ./graph {
@@ -21,9 +22,11 @@ pub type Schema {
   // What the user wrote, and the part of it that each node was made from.
   internal readonly description: ProofOnly<Description>,
   internal readonly types: ProofOnly<List<Type>>,
+  // The wrappers, each after the one behind its mark.
+  internal readonly ranks: ProofOnly<Map<TypeId, Size>>,
 }
   claim is_faithful(@description.definitions, @types, @nodes)
-  claim are_marks_of(@marks, @types)
+  claim are_marks_of(@marks, @types) and are_ranks(@nodes, @marks, @ranks)
   claim stands_for(@description.definitions, @types, @root, @description.root)
   claim parents_come_first(@origins)
   claim are_samples(@nodes, @samples)
@@ -58,6 +61,7 @@ pub fn Schema.new(take root: Type, take definitions: List<Definition> = []) -> S
     description.root, description.definitions, resolved.root, resolved.types, resolved.nodes,
   )
   refuse_invalid_defaults(resolved.nodes, resolved.origins)
+  ranks = rank_wrappers(resolved.nodes, resolved.marks, resolved.origins)
   samples = find_samples(resolved.nodes)
   Schema {
     root: resolved.root,
@@ -67,6 +71,7 @@ pub fn Schema.new(take root: Type, take definitions: List<Definition> = []) -> S
     origins: resolved.origins,
     description,
     types: resolved.types,
+    ranks: proof_only(ranks),
   }
 }
 

@@ -21,7 +21,7 @@ pub spec fn are_well_formed(definitions: [Definition]) -> Bool {
 // In all that's written inside this type, each name leads to a type, no two members answer to one
 // name, each default is valid, and the marks are in order.
 pub spec fn is_sound(definitions: [Definition], type: Type) -> Bool {
-  is_well_marked(type) and match type {
+  is_well_marked(type) and marks_end(definitions, type) and match type {
     :primitive(_) => true
     :named(_) => shape_of(definitions, type) is not none
     :list(item) | :wrapper_list(item) => is_sound(definitions, item)
@@ -36,6 +36,30 @@ pub spec fn is_sound(definitions: [Definition], type: Type) -> Bool {
 spec fn default_fits(definitions: [Definition], field: Field) -> Bool {
   default = field.default else return true
   is_value_of(definitions, field.type, default)
+}
+
+// Following marks and names from this type comes to one without a mark. A description only has so
+// many types, so that's the same as never coming back to one.
+spec fn marks_end(definitions: [Definition], type: Type) -> Bool {
+  opaque
+  any count: Size { marks_end_within(definitions, type, count) }
+}
+
+spec fn marks_end_within(definitions: [Definition], type: Type, count: Int) -> Bool {
+  decreases count
+
+  shape = shape_of(definitions, type) else return true
+  inner = behind_mark(shape) else return true
+  count > 0 and marks_end_within(definitions, inner, count - 1)
+}
+
+pub spec fn behind_mark(type: Type) -> Type? {
+  match type {
+    :wrapper_list(item) => item
+    :record(fields) => fields[try fields.find_where(field => field.is_wrapper)].type
+    :variant(cases) => cases[try cases.find_where(case => case.is_wrapper)].payload
+    else => none
+  }
 }
 
 // The rest of this file is the proof.

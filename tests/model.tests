@@ -67,8 +67,28 @@ pub fn Description.is_well_formed(self) -> Bool {
     and types.all(type => @is_sound(type))
 }
 
+// The type that a mark on this one leads to.
+fn Description.behind_mark(self, type: Type) -> Type? {
+  match try @followed(type) {
+    :wrapper_list(item) => item
+    :record(fields) => (try fields.first_where(field => field.is_wrapper)).type
+    :variant(cases) => (try cases.first_where(case => case.is_wrapper)).payload
+    else => none
+  }
+}
+
+fn Description.marks_go_round(self, type: Type) -> Bool {
+  var passed: List<Type> = [type]
+  while @behind_mark(passed[passed.size - 1]) is some(next) {
+    if passed.has(next) { return true }
+    passed.push(next)
+  }
+
+  false
+}
+
 fn Description.is_sound(self, type: Type) -> Bool {
-  match type {
+  not @marks_go_round(type) and match type {
     :primitive(_) => true
     :named(_) => @shape(type) is not none
     :list(item) | :wrapper_list(item) => @is_sound(item)

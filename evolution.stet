@@ -8,6 +8,7 @@ import ./src/description
 import ./src/example
 import ./src/graph
 import ./src/identity
+import ./src/marks
 import ./src/nearest
 import ./src/plan
 import ./src/primitive
@@ -17,6 +18,7 @@ import ./src/schema
 import ./src/search
 import ./src/step
 import ./src/value
+import ./src/wrap
 
 // Says whether every value of `older` can be read under `newer`.
 pub fn check(older: Schema, newer: Schema, widenings: Widenings = Widenings.nothing()) -> Verdict {
@@ -80,6 +82,8 @@ pub type Step = step.Step
 pub type RecordStep = step.RecordStep
 pub type FieldStep = step.FieldStep
 pub type CaseStep = step.CaseStep
+pub type WrapStep = wrap.WrapStep
+pub type Mark = marks.Mark
 
 // Failures.
 pub type MalformedSchema = description.MalformedSchema

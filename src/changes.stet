@@ -1,5 +1,6 @@
 // A summary of what a plan does, for a person to review or a policy to test.
 
+import ./marks { Mark }
 import ./plan { Plan }
 import ./primitive { Primitive }
 import ./rules { Pair }
@@ -13,6 +14,7 @@ pub type Action =
   | add_field(Text, Value)
   | drop_field(Text)
   | rename_case(Text, Text)
+  | wrap(Mark)
 
 // The places say where the two types were written in their schemas, as in `Player.bag[]:potion`.
 pub data Change { old_place: Text, new_place: Text, action: Action }
@@ -26,6 +28,9 @@ Change is Shown {
       :add_field(name, default) => "add field {name} = {default.abbreviated(100)}"
       :drop_field(name) => "drop field {name}"
       :rename_case(older, newer) => "rename case {older} to {newer}"
+      :wrap(:list) => "wrap in a list"
+      :wrap(:field(name)) => "wrap in field {name}"
+      :wrap(:case(name)) => "wrap in case {name}"
     }
 
     "{place}: {summary}"
@@ -43,6 +48,9 @@ spec fn does(step: Step, action: Action) -> Bool {
     (:record(record), :drop_field(name)) => record.dropped.has(name)
     (:variant(cases), :rename_case(older, newer)) =>
       older != newer and cases.get(older) is some(case) and case.new_name == newer
+    (:wrap(wrap), :wrap(mark)) => mark == wrap.mark
+    (:wrap(wrap), :add_field(name, default)) =>
+      wrap.defaults.get(name) is some(some(value)) and identical(value, default)
     else => false
   }
 }
@@ -119,6 +127,8 @@ fn actions_of(step: Step) -> List<Action> {
     :variant(cases) => cases.filter_map((name, case) => {
       if case.new_name == name { none } else { Action.rename_case(name, case.new_name) }
     })
+    :wrap(wrap) => [Action.wrap(wrap.mark)]
+      + wrap.defaults.filter_map((name, default) => Action.add_field(name, try default))
   }
 }
 

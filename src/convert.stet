@@ -7,12 +7,15 @@ import ./rules { Comparison, Pair }
 import ./samples { valid_value_has_sample }
 import ./step { Step, is_step }
 import ./value { Value, weight_of_record }
+import ./wrap { wrapped }
 
 // An old value, and the pair whose step converts it.
 data Job { pair: Pair, value: Value }
 
-// A job that has been started, with the parts of its output that are ready.
-data Frame { job: Job, outputs: List<Value> = [] }
+// A job that has been started, with the parts of its output that are ready. A wrap moves the job
+// on to its inner pair, so that the value isn't copied for each one. `wrappers` has the pairs that
+// it has left, outermost first.
+data Frame { job: Job, outputs: List<Value> = [], wrappers: List<Pair> = [] }
 
 // Where one part of an output comes from.
 type Source = job(Job) | default(Value)
@@ -33,12 +36,18 @@ pub fn run(comparison: Comparison, steps: Map<Pair, Step>, value: Value) -> Valu
 
     step = steps[top.job.pair]
     proof step_applies(comparison, steps, top.job, top.outputs.size)
+    if step is :wrap(wrap) {
+      top.wrappers.push(replace(edit top.job.pair, wrap.inner))
+      continue
+    }
+
     match next_source(step, top.job.value, top.outputs.size) {
       some(:job(job)) => parents.push(replace(edit top, Frame { job }))
       some(:default(default)) => top.outputs.push(default)
       none => {
-        Frame { job, outputs } = take top
-        output = assemble(step, job.value, outputs, proof_only(comparison), proof_only(job.pair))
+        Frame { job, outputs, wrappers } = take top
+        content = assemble(step, job.value, outputs, proof_only(comparison), proof_only(job.pair))
+        output = wrap_all(steps, wrappers, content)
         top = parents.pop() else return output
         top.outputs.push(output)
       }
@@ -99,6 +108,16 @@ fn assemble(
   }
 }
 
+fn wrap_all(steps: Map<Pair, Step>, wrappers: [Pair], take content: Value) -> Value {
+  var output = content
+  for pair in reverse wrappers {
+    :wrap(wrap) = steps[pair] else panic("a wrapper's step is a wrap")
+    output = wrapped(wrap, output)
+  }
+
+  output
+}
+
 // The rest of this file is for the proof.
 
 // The value has the shape that the step expects.
@@ -110,7 +129,7 @@ spec fn applies(step: Step, value: Value) -> Bool {
       if field is :convert(name, _) { entries.has(name) }
     }
     :variant(cases) => value is :case(name, _) and cases.has(name)
-    :no_values => false
+    :wrap(_) | :no_values => false
   }
 }
 

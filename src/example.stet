@@ -32,6 +32,14 @@ pub spec fn leads_to_trouble(
   path: [Part],
   reason: Reason,
 ) -> Bool {
+  decreases (path.size, comparison.rank(pair))
+
+  // A wrap adds no part to the path.
+  if comparison.inner_pair(pair) is some(inner)
+      and leads_to_trouble(comparison, inner, value, path, reason) {
+    return true
+  }
+
   part = path.first() else return is_trouble(comparison, pair, value, reason)
   value.child(part) is some(inner) and any child: Pair {
     descends(comparison, pair, part, child)
@@ -41,7 +49,7 @@ pub spec fn leads_to_trouble(
 
 // When a value is read by `pair`, this part of it is read by `child`.
 pub spec fn descends(comparison: Comparison, pair: Pair, part: Part, child: Pair) -> Bool {
-  if not comparison.has(pair) { return false }
+  if not comparison.has(pair) or comparison.inner_pair(pair) is not none { return false }
   match (comparison.older.nodes[pair.older], comparison.newer.nodes[pair.newer], part) {
     (:list(older), :list(newer), :item(_)) => child == Pair { older, newer }
     (:record(old_fields), :record(new_fields), :field(source)) => old_fields.get(source)
@@ -58,8 +66,9 @@ pub spec fn descends(comparison: Comparison, pair: Pair, part: Part, child: Pair
   }
 }
 
-// How the search first came to a pair: through this part of the pair at position `parent`.
-pub data Arrival { parent: Size, part: Part, depth: ProofOnly<Int> }
+// How the search first came to a pair: through this part of the pair at position `parent`, or with
+// no part if that pair wraps this one.
+pub data Arrival { parent: Size, part: Part?, depth: ProofOnly<Int> }
 
 // The length of the path by which the search came to a pair.
 pub spec fn depth_of(arrival: Arrival?) -> Int {
@@ -83,9 +92,14 @@ pub spec fn arrives(
   last = arrival else return pair == comparison.root()
   last.parent < at
     and last.parent < trail.size
-    and 0 < last.depth <= at
-    and last.depth == depth_of(trail.value_at(last.parent)) + 1
-    and can_hold(comparison, trail.key_at(last.parent), last.part, pair)
+    and 0 <= last.depth <= at
+    and if last.part is some(part) {
+      last.depth == depth_of(trail.value_at(last.parent)) + 1
+        and can_hold(comparison, trail.key_at(last.parent), part, pair)
+    } else {
+      last.depth == depth_of(trail.value_at(last.parent))
+        and comparison.inner_pair(trail.key_at(last.parent)) == pair
+    }
 }
 
 // Code reads the trail through this, since the prover only shows that `key_at` is in range when it
@@ -118,7 +132,7 @@ spec fn breaks(
     and leads_to_trouble(comparison, pair, value, path, reason)
 }
 
-// Wraps the troublesome value in one parent after another, from the pair at `start` to the root.
+// Puts the troublesome value in one parent after another, from the pair at `start` to the root.
 pub fn example_of(
   comparison: Comparison,
   trail: Map<Pair, Arrival?>,
@@ -141,20 +155,23 @@ pub fn example_of(
     decreases at
 
     parent = pair_at(trail, arrival.parent)
-    outer = wrapped(comparison, parent, arrival.part, value, proof_only(trail.key_at(at)))
-    proof parent_breaks(
-      comparison,
-      parent,
-      arrival.part,
-      trail.key_at(at),
-      outer,
-      value,
-      upward.reversed(),
-      trouble.reason,
-    )
+    if arrival.part is some(part) {
+      outer = enclosing(comparison, parent, part, value, proof_only(trail.key_at(at)))
+      proof parent_breaks(
+        comparison,
+        parent,
+        part,
+        trail.key_at(at),
+        outer,
+        value,
+        upward.reversed(),
+        trouble.reason,
+      )
 
-    value = outer
-    upward.push(arrival.part)
+      value = outer
+      upward.push(part)
+    }
+
     at = arrival.parent
   }
 
@@ -162,7 +179,7 @@ pub fn example_of(
 }
 
 // Returns a small value of the pair's old type, with `inner` as one of its parts.
-fn wrapped(
+fn enclosing(
   comparison: Comparison,
   pair: Pair,
   part: Part,

@@ -11,7 +11,7 @@ import ./value { Value }
 pub fn changes_nothing(step: Step) -> Bool {
   match step {
     :keep | :list(_) | :no_values => true
-    :widen(_, _) => false
+    :widen(_, _) | :wrap(_) => false
     :record(record) => record.dropped.is_empty()
       and record.fields.all((name, field) => field is :convert(source, _) and source == name)
     :variant(cases) => cases.all((name, case) => case.new_name == name)

@@ -29,6 +29,7 @@ internal spec fn refers_to(step: Step, child: Pair) -> Bool {
   match step {
     :keep | :widen(_, _) | :no_values => false
     :list(item) => item == child
+    :wrap(wrap) => wrap.inner == child
     :record(record) => any _, field in record.fields {
       field is :convert(_, pair) and pair == child
     }

@@ -1,16 +1,18 @@
 // How an old value is read, in terms of the two descriptions that the user wrote, and a proof that
 // the rules on graphs say the same. Nothing here runs.
 
-import ./description { Case, Field, Type }
+import ./description { Case, Definition, Field, Type }
 import ./faithful {
   are_case_aliases, are_field_nodes, are_payloads, are_same_aliases, is_node_of, stands_for,
 }
 import ./graph { Cases, FieldNode }
+import ./meaning { is_value_of }
 import ./names { shape_of }
 import ./primitive { widened }
 import ./rules { Comparison, Pair, sources_of, target_of }
 import ./schema { Schema }
 import ./value { Value, weight_of_record }
+import ./well_formed { behind_mark }
 
 // The two descriptions say that this whole old value is read as `output`.
 pub spec fn is_reading(comparison: Comparison, value: Value, output: Value) -> Bool {
@@ -25,12 +27,18 @@ spec fn is_read_as(
   value: Value,
   output: Value,
 ) -> Bool {
-  decreases value.weight()
+  decreases output.weight()
 
-  proof weight_of_record(value)
+  proof weight_of_record(output)
 
   old_shape = shape_of(comparison.older.description.definitions, older) else return false
   new_shape = shape_of(comparison.newer.description.definitions, newer) else return false
+  if behind_mark(new_shape) is some(inner)
+      and have_nothing_in_common(comparison.older.description.definitions, old_shape, new_shape) {
+    return held_by(new_shape, output) is some(held)
+      and is_read_as(comparison, older, inner, value, held)
+  }
+
   match (old_shape, new_shape, value, output) {
     (:primitive(source), :primitive(target), _, _) => if source == target {
       identical(output, value)
@@ -77,6 +85,54 @@ spec fn is_read_as(
     }
     else => false
   }
+}
+
+// The two types are of different kinds, or no new member answers to an old one that counts.
+spec fn have_nothing_in_common(old_definitions: [Definition], older: Type, newer: Type) -> Bool {
+  match (older, newer) {
+    (:primitive(_), :primitive(_)) => false
+    (:list(_) | :wrapper_list(_), :list(_) | :wrapper_list(_)) => false
+    (:record(old_fields), :record(new_fields)) => every field in new_fields {
+      has_no_source(field, old_fields)
+    }
+    (:variant(old_cases), :variant(new_cases)) => every source in old_cases {
+      has_no_values(old_definitions, source.payload)
+        or every target in new_cases { not answers_to(target.name, target.aliases, source.name) }
+    }
+    else => true
+  }
+}
+
+spec fn has_no_values(definitions: [Definition], type: Type) -> Bool {
+  opaque
+  every value: Value { not is_value_of(definitions, type, value) }
+}
+
+// What's behind the wrapper's mark, if `output` is a list of just that, the marked case, or a
+// record whose other fields are all at their defaults.
+spec fn held_by(wrapper: Type, output: Value) -> Value? {
+  claim if result is some(held) { held.weight() < output.weight() }
+
+  proof weight_of_record(output)
+
+  match (wrapper, output) {
+    (:wrapper_list(_), :list(items)) if items.size == 1 => items[0]
+    (:variant(cases), :case(name, payload))
+      if any case in cases { case.is_wrapper and case.name == name } => payload.value
+    (:record(fields), :record(entries)) if are_at_defaults(fields, entries) =>
+      entries.get(fields[try fields.find_where(field => field.is_wrapper)].name)
+    else => none
+  }
+}
+
+spec fn are_at_defaults(fields: [Field], entries: Map<Text, Value>) -> Bool {
+  (every name, _ in entries {
+    any field in fields { field.name == name }
+  })
+    and every field in fields {
+      entries.get(field.name) is some(entry)
+        and (field.is_wrapper or identical(field.default, some(entry)))
+    }
 }
 
 spec fn answers_to(name: Text, aliases: [Text], old_name: Text) -> Bool {

@@ -1,10 +1,13 @@
 // The rules by which an old value is read under a new schema. They're definitions for claims to
 // use, and never run: the checker and the converter are both proved against them.
 
-import ./graph { Cases, FieldNode, TypeId, is_valid }
+import ./circles { inner_of, rank_of }
+import ./graph { Cases, FieldNode, Node, TypeId, is_valid }
+import ./marks { Mark }
 import ./primitive { Primitive, Widenings, widened, widened_value_is_valid }
+import ./samples { Sample }
 import ./schema { Schema }
-import ./value { Part, Value }
+import ./value { Part, Value, weight_of_record }
 
 pub data Comparison { older: Schema, newer: Schema, widenings: Widenings }
 
@@ -33,9 +36,82 @@ pub spec fn target_of(name: Text, new_cases: Cases) -> Text? {
   if new_cases.payloads.has(target) { target } else { none }
 }
 
+pub spec fn share_a_field(
+  old_fields: Map<Text, FieldNode>,
+  new_fields: Map<Text, FieldNode>,
+) -> Bool {
+  any name, field in new_fields { not sources_of(name, field, old_fields).is_empty() }
+}
+
+// An old case with no finite values doesn't count.
+pub spec fn share_a_case(old_cases: Cases, new_cases: Cases, samples: [Sample?]) -> Bool {
+  any name, payload in old_cases.payloads {
+    samples.get(payload) is some(some(_)) and target_of(name, new_cases) is not none
+  }
+}
+
+// If the old type is wrapped, this is the pair that reads its values inside the wrapper.
+pub spec fn Comparison.inner_pair(self, pair: Pair) -> Pair? {
+  claim if result is some(inner) {
+    @has(pair) and @has(inner) and inner.older == pair.older and @rank(inner) < @rank(pair)
+  }
+
+  if not @has(pair) { return none }
+  inner = try inner_of(@newer.nodes, @newer.marks, pair.newer)
+  have_anything_in_common = match (@older.nodes[pair.older], @newer.nodes[pair.newer]) {
+    (:list(_), :list(_)) => true
+    (:record(older), :record(newer)) => share_a_field(older, newer)
+    (:variant(older), :variant(newer)) => share_a_case(older, newer, @older.samples)
+    else => false
+  }
+
+  if have_anything_in_common { none } else { Pair { older: pair.older, newer: inner } }
+}
+
+// This falls with each wrap, which shows that wrapping ends.
+pub spec fn Comparison.rank(self, pair: Pair) -> Int { rank_of(@newer.ranks, pair.newer) }
+
+// What a wrapper holds behind its mark, if `output` is that and the wrapper's defaults, and no
+// more.
+pub spec fn content_of(node: Node, mark: Mark?, output: Value) -> Value? {
+  claim if result is some(content) { content.weight() < output.weight() }
+
+  proof weight_of_record(output)
+
+  match (node, try mark, output) {
+    (:list(_), :list, :list(items)) if items.size == 1 => items[0]
+    (:variant(_), :case(marked), :case(name, payload)) if name == marked => payload.value
+    (:record(fields), :field(marked), :record(entries)) if has_defaults(fields, marked, entries) =>
+      entries.get(marked)
+    else => none
+  }
+}
+
+spec fn has_defaults(
+  fields: Map<Text, FieldNode>,
+  marked: Text,
+  entries: Map<Text, Value>,
+) -> Bool {
+  (every name, _ in entries { fields.has(name) }) and every name, field in fields {
+    entries.get(name) is some(entry) and (name == marked or identical(field.default, some(entry)))
+  }
+}
+
+pub spec fn Comparison.content(self, pair: Pair, output: Value) -> Value? {
+  content_of(try @newer.nodes.get(pair.newer), try @newer.marks.get(pair.newer), output)
+}
+
 // `value`, of the pair's old type, is read as `output` under its new type.
 pub spec fn Comparison.reads_as(self, pair: Pair, value: Value, output: Value) -> Bool {
+  decreases output.weight()
+
+  proof weight_of_record(output)
+
   if not @has(pair) { return false }
+  if @inner_pair(pair) is some(inner) {
+    return @content(pair, output) is some(content) and @reads_as(inner, value, content)
+  }
+
   match (@older.nodes[pair.older], @newer.nodes[pair.newer]) {
     (:primitive(source), :primitive(target)) => if source == target {
       identical(output, value)

@@ -9,6 +9,7 @@ import ./plan { Plan, is_for, is_plan, refers_to }
 import ./rules { Comparison, Pair }
 import ./step { Step, compare, is_step }
 import ./value { Part }
+import ./wrap { find_inner_pair }
 
 pub type Verdict = compatible(Plan) | breaking(Example)
 
@@ -25,7 +26,7 @@ pub fn search(take comparison: Comparison) -> Verdict {
   claim never panics
 
   var trail = Map<Pair, Arrival?>(), steps = Map<Pair, Step>(), done: Size = 0
-  trail[comparison.root()] = none
+  visit(comparison, edit trail, comparison.root(), none)
   while done < trail.size {
     invariant done <= trail.size and is_within(trail, comparison.root(), 0)
     invariant is_trail(comparison, trail) and are_pairs(comparison, trail)
@@ -105,8 +106,30 @@ fn visit_children(
     invariant every earlier in links[..at] { trail.has(earlier.child) }
 
     if not trail.has(link.child) {
-      trail[link.child] = Arrival { parent, part: link.part, depth: proof_only(depth) }
+      arrival = Arrival { parent, part: link.part, depth: proof_only(depth) }
+      visit(comparison, edit trail, link.child, arrival)
     }
+  }
+}
+
+// Adds a new pair, and then the pairs inside its wrappers. A wrap adds nothing to a path, so those
+// have to come before any pair that's farther from the root.
+fn visit(
+  comparison: Comparison,
+  edit trail: Map<Pair, Arrival?>,
+  pair: Pair,
+  take arrival: Arrival?,
+) {
+  depth: ProofOnly<Int> = proof_only(depth_of(arrival))
+  trail[pair] = arrival
+  if comparison.older.samples[pair.older] is none { return }
+
+  var outer = pair
+  while find_inner_pair(comparison, outer) is some(inner) and not trail.has(inner) {
+    decreases comparison.rank(outer)
+
+    trail[inner] = Arrival { parent: trail.size - 1, part: none, depth }
+    outer = inner
   }
 }
 
@@ -138,6 +161,8 @@ fn links_of(step: Step, comparison: ProofOnly<Comparison>, pair: ProofOnly<Pair>
 
   match step {
     :keep | :widen(_, _) | :no_values => []
+    // Its inner pair was visited along with it.
+    :wrap(_) => []
     :list(child) => [Link { part: :item(0), child }]
     :record(record) => record.fields.filter_map((_, field) => {
       :convert(source, child) = field else return none

@@ -1,9 +1,11 @@
 // Compares one old type with one new type, without looking inside their children.
 
-import ./graph { Cases, FieldNode, is_valid }
+import ./graph { Cases, FieldNode, Node, is_valid }
+import ./marks { Mark }
 import ./primitive { Primitive }
 import ./rules { Comparison, Pair, sources_of, target_of }
 import ./value { Value }
+import ./wrap { WrapStep, find_inner_pair, is_wrap_step }
 
 // How to convert the values of one pair of types. A Pair in a step names a child's step.
 pub type Step =
@@ -13,6 +15,7 @@ pub type Step =
   | record(RecordStep)
   // By old name. A removed case whose payload has no values is left out.
   | variant(Map<Text, CaseStep>)
+  | wrap(WrapStep)
   // The old type has no finite values, so there's nothing to convert.
   | no_values
 
@@ -50,6 +53,10 @@ pub type Outcome = step(Step) | trouble(Trouble)
 pub spec fn is_step(comparison: Comparison, pair: Pair, step: Step) -> Bool {
   if not comparison.has(pair) { return false }
   if comparison.older.samples[pair.older] is none { return step is :no_values }
+  if comparison.inner_pair(pair) is not none {
+    return step is :wrap(wrap) and is_wrap_step(comparison, pair, wrap)
+  }
+
   match (comparison.older.nodes[pair.older], comparison.newer.nodes[pair.newer], step) {
     (:primitive(source), :primitive(target), :keep) => source == target
     (:primitive(source), :primitive(target), :widen(narrow, wide)) => narrow == source
@@ -120,6 +127,14 @@ pub spec fn is_trouble(comparison: Comparison, pair: Pair, value: Value, reason:
   if not comparison.has(pair) { return false }
   older = comparison.older.nodes[pair.older]
   newer = comparison.newer.nodes[pair.newer]
+  if comparison.inner_pair(pair) is not none {
+    return (newer, comparison.newer.marks[pair.newer], reason)
+        is (:record(fields), some(:field(marked)), :no_default(name))
+      and name != marked
+      and fields.get(name) is some(field)
+      and field.default is none
+  }
+
   match (older, newer, reason) {
     (:primitive(source), :primitive(target), :widening_not_permitted(narrow, wide)) => narrow
         == source
@@ -164,6 +179,11 @@ pub fn compare(comparison: Comparison, pair: Pair) -> Outcome {
   sample = comparison.older.samples[pair.older] else return :step(:no_values)
   old_node = comparison.older.nodes[pair.older]
   new_node = comparison.newer.nodes[pair.newer]
+  if comparison.newer.marks[pair.newer] is some(mark)
+      and find_inner_pair(comparison, pair) is some(inner) {
+    return compare_wrapper(new_node, mark, inner, sample.value)
+  }
+
   match (old_node, new_node) {
     (:primitive(source), :primitive(target)) => compare_primitives(comparison, source, target)
     (:list(older), :list(newer)) => :step(:list(Pair { older, newer }))
@@ -174,6 +194,21 @@ pub fn compare(comparison: Comparison, pair: Pair) -> Outcome {
       :trouble(Trouble { value: sample.value, reason })
     }
   }
+}
+
+fn compare_wrapper(wrapper: Node, mark: Mark, inner: Pair, sample: Value) -> Outcome {
+  var defaults = Map<Text, Value?>()
+  if wrapper is :record(fields) and mark is :field(marked) {
+    for name, field in fields {
+      if field.default is none and name != marked {
+        return :trouble(Trouble { value: sample, reason: :no_default(name) })
+      }
+
+      defaults[name] = field.default
+    }
+  }
+
+  :step(:wrap(WrapStep { mark, inner, defaults }))
 }
 
 fn compare_primitives(comparison: Comparison, source: Primitive, target: Primitive) -> Outcome {

@@ -1,6 +1,6 @@
 // Compares the package with the model, on random schemas and random revisions of them.
 
-import evolution { Case, Definition, Field, Primitive, Schema, Type, Value, Widenings, check }
+import evolution { Case, Definition, Field, Plan, Primitive, Schema, Type, Value, Widenings, check }
 import random { Rng }
 import ./model { Description, Reader, permitted }
 
@@ -181,4 +181,159 @@ test "the random schemas reach every ending often" {
   })
 
   for ending in Ending.all { expect endings.count(reached => reached == ending) >= 100 }
+}
+
+// Puts a type in a wrapper. The names often clash with the old type's, and a default may be
+// missing.
+fn random_wrapper(edit rng: Rng, type: Type) -> Type {
+  (name, other) = (pick(edit rng, member_names[2..]), pick(edit rng, ["a", "g", "g", "g"]))
+  aliases = member_names[1..2].filter(_ => rng.below(8) == 0)
+  match rng.below(3) {
+    0 => :wrapper_list(type)
+    1 => :variant([Case { name: other }, Case { name, payload: type, aliases, is_wrapper: true }])
+    else => {
+      default = if rng.below(8) == 0 { none } else { some(Value.int(7)) }
+      var fields: List<Field> = [Field { name, type, aliases, is_wrapper: true }]
+      fields.insert(rng.below(2), Field { name: other, type: :primitive(:int8), default })
+      :record(fields)
+    }
+  }
+}
+
+// Marks some of the lists, fields and cases that are there, and adds some wrappers.
+fn marked(edit rng: Rng, type: Type) -> Type {
+  var revision: Type = match type {
+    :primitive(_) | :named(_) | :wrapper_list(_) => type
+    :list(item) => {
+      revised_item = marked(edit rng, item)
+      if rng.below(3) == 0 { :wrapper_list(revised_item) } else { :list(revised_item) }
+    }
+    :record(fields) => :record(fields.map(field => {
+      Field { ..field, type: marked(edit rng, field.type), is_wrapper: rng.below(8) == 0 }
+    }))
+    :variant(cases) => :variant(cases.map(case => {
+      Case { ..case, payload: marked(edit rng, case.payload), is_wrapper: rng.below(8) == 0 }
+    }))
+  }
+
+  while rng.below(5) == 0 { revision = random_wrapper(edit rng, revision) }
+  revision
+}
+
+fn with_each_type(description: Description, revise: fn(Type) -> Type) -> Description {
+  definitions =
+    description.definitions.map(old_one => Definition { ..old_one, type: revise(old_one.type) })
+  Description { root: revise(description.root), definitions }
+}
+
+fn marked_revision(seed: u64) -> (Description, Description) {
+  var rng = random.new(seed)
+  older = random_description(edit rng)
+  base = if rng.below(2) == 0 { older } else { revision_of(edit rng, older) }
+  (older, with_each_type(base, type => marked(edit rng, type)))
+}
+
+test "the package agrees with the model on schemas with marks" (seed: u64) {
+  (older, newer) = marked_revision(seed)
+  _ = compare_with_model(older, newer)
+  _ = compare_with_model(newer, older)
+  expect compare_with_model(newer, newer) is :malformed | :no_values | :identity
+}
+
+fn plan_between(older: Description, newer: Description) -> Plan? {
+  :compatible(plan) =
+    check(try schema_of(older), try schema_of(newer), Widenings.of(permitted)) else return none
+  plan
+}
+
+fn wraps(plan: Plan) -> Bool { plan.changes().any(change => change.action is :wrap(_)) }
+
+fn unmarked(type: Type) -> Type {
+  match type {
+    :primitive(_) | :named(_) => type
+    :list(item) | :wrapper_list(item) => :list(unmarked(item))
+    :record(fields) =>
+      :record(fields.map(field => Field { ..field, type: unmarked(field.type), is_wrapper: false }))
+    :variant(cases) => :variant(cases.map(case => {
+      Case { ..case, payload: unmarked(case.payload), is_wrapper: false }
+    }))
+  }
+}
+
+// Returns whether there's a plan with the marks taken off.
+fn compare_with_unmarked(older: Description, newer: Description) -> Bool {
+  if not newer.is_well_formed() { return false }
+  plain = plan_between(older, with_each_type(newer, unmarked)) else return false
+  plan = plan_between(older, newer) else panic("marks turned a plan into a break")
+  expect plan.changes() == plain.changes() and plan.is_identity == plain.is_identity
+  for value in older.values(older.root, 7) {
+    expect "{plan.convert(value)}" == "{plain.convert(value)}"
+  }
+
+  true
+}
+
+test "marks only turn breaks into plans" (seed: u64) {
+  (older, newer) = marked_revision(seed)
+  _ = compare_with_unmarked(older, newer)
+}
+
+test "the random schemas with marks reach every ending often, and often wrap" {
+  var endings = List<Ending>(), wrapping = 0, needing_no_marks = 0
+  for seed in 0..3000 {
+    (older, newer) = marked_revision(u64(seed))
+    endings.push(compare_with_model(older, newer))
+    if plan_between(older, newer) is some(plan) and wraps(plan) { wrapping += 1 }
+    if compare_with_unmarked(older, newer) { needing_no_marks += 1 }
+  }
+
+  for ending in Ending.all { expect endings.count(reached => reached == ending) >= 100 }
+  expect wrapping >= 100 and needing_no_marks >= 100
+}
+
+// Adds only wrappers, whose members are named "w" or "ws", so that they can be told from old data.
+fn only_wrapped(edit rng: Rng, type: Type) -> Type {
+  inside: Type = match type {
+    :primitive(_) | :named(_) | :wrapper_list(_) => type
+    :list(item) => :list(only_wrapped(edit rng, item))
+    :record(fields) =>
+      :record(fields.map(field => Field { ..field, type: only_wrapped(edit rng, field.type) }))
+    :variant(cases) =>
+      :variant(cases.map(case => Case { ..case, payload: only_wrapped(edit rng, case.payload) }))
+  }
+
+  match rng.below(4) {
+    0 => :variant([Case { name: "w", payload: inside, is_wrapper: true }])
+    1 => :record([Field { name: "w", type: inside, is_wrapper: true }])
+    2 if type is not (:list(_) | :named(_)) =>
+      :record([Field { name: "ws", type: :wrapper_list(inside), is_wrapper: true }])
+    else => inside
+  }
+}
+
+fn unwrapped(value: Value) -> Value {
+  if (value.at([:case("w")]) else value.at([:field("w")])) is some(inner) {
+    return unwrapped(inner)
+  }
+
+  if value.at([:field("ws")]) is some(:list(items)) and items.size == 1 {
+    return unwrapped(items[0])
+  }
+
+  match value {
+    :list(items) => Value.list_of(items.map(unwrapped))
+    :record(fields) => Value.record_of(fields.map((name, entry) => (name, unwrapped(entry))))
+    :case(name, payload) => Value.case_of(name, unwrapped(payload))
+    else => value
+  }
+}
+
+test "taking the wrappers off again gives back the old value" (seed: u64) {
+  var rng = random.new(seed)
+  older = random_description(edit rng)
+  if not older.is_well_formed() { return }
+  newer = with_each_type(older, type => only_wrapped(edit rng, type))
+  plan = plan_between(older, newer) else panic("adding wrappers broke the schema")
+  expect plan.changes().all(change => change.action is :wrap(_))
+  for value in older.values(older.root, 7) { expect unwrapped(plan.convert(value)) == value }
 }

@@ -180,6 +180,19 @@ pub fn Description.values(self, type: Type, depth: Int) -> List<Value> {
   }
 }
 
+// A smallest value never needs a name inside itself, so those in `entered` are dead ends.
+fn Description.has_values(self, type: Type, entered: List<Text> = []) -> Bool {
+  match type {
+    :primitive(_) | :list(_) | :wrapper_list(_) => true
+    :record(fields) => fields.all(field => @has_values(field.type, entered))
+    :variant(cases) => cases.any(case => @has_values(case.payload, entered))
+    :named(name) => not entered.has(name)
+      and @definitions.any(
+        found => found.name == name and @has_values(found.type, entered + [name])
+      )
+  }
+}
+
 // Reads old values as new ones, and notes the path of each part that can't be read.
 pub data Reader { older: Description, newer: Description, troubles: List<List<Part>> = [] }
 
@@ -193,7 +206,36 @@ fn Reader.give_up(edit self, path: [Part]) -> Value {
   :text("unreadable")
 }
 
+fn Reader.have_nothing_in_common(self, old_type: Type, new_type: Type) -> Bool {
+  match (@older.shape(old_type), @newer.shape(new_type)) {
+    (some(:primitive(_)), some(:primitive(_))) | (some(:list(_)), some(:list(_))) => false
+    (some(:record(older)), some(:record(newer))) => {
+      names = newer.flat_map(field => [field.name] + field.aliases)
+      not older.any(field => names.has(field.name))
+    }
+    (some(:variant(older)), some(:variant(newer))) => {
+      names = newer.flat_map(case => [case.name] + case.aliases)
+      not older.any(case => names.has(case.name) and @older.has_values(case.payload))
+    }
+    else => true
+  }
+}
+
+fn Reader.wrap(edit self, wrapper: Type, content: Value, path: [Part]) -> Value {
+  match @newer.followed(wrapper) {
+    some(:record(fields)) => Value.record_of(fields.map(field => {
+      (field.name, if field.is_wrapper { content } else { field.default else @give_up(path) })
+    }))
+    some(:variant(cases)) => Value.case_of(cases.filter(case => case.is_wrapper)[0].name, content)
+    else => Value.list_of([content])
+  }
+}
+
 fn Reader.read(edit self, old_type: Type, new_type: Type, value: Value, path: List<Part>) -> Value {
+  if @newer.behind_mark(new_type) is some(inner) and @have_nothing_in_common(old_type, new_type) {
+    return @wrap(new_type, @read(old_type, inner, value, path), path)
+  }
+
   match (@older.shape(old_type), @newer.shape(new_type), value) {
     (some(:primitive(older)), some(:primitive(newer)), _) => {
       if older != newer and not permitted.has((older, newer)) { return @give_up(path) }

@@ -1,7 +1,9 @@
 // Runs the built package on schemas and values that are long, wide, deep or exponential. Anything
 // that recursed, or took quadratic time, would crash or stall here.
 
-import evolution { Case, Definition, Example, Field, Plan, Schema, Type, Value, Widenings, check }
+import evolution {
+  Case, Definition, Example, Field, Part, Plan, Schema, Type, Value, Widenings, check,
+}
 
 const size = 200_000
 const small: Type = :primitive(:int8)
@@ -91,6 +93,64 @@ fn long_list() -> Bool {
   plan_for(older, newer).convert(Value.list_of(rows)).at([:item(999_999), :field("b")]) == :int(99)
 }
 
+// A list, a case or a field, by turns.
+fn wrapper(at: Int, take inner: Type) -> Type {
+  match at % 3 {
+    0 => :wrapper_list(inner)
+    1 => :variant([Case { name: "none" }, Case { name: "some", payload: inner, is_wrapper: true }])
+    else => :record([
+      Field { name: "body", type: inner, is_wrapper: true },
+      Field { name: "version", type: small, default: :int(1) },
+    ])
+  }
+}
+
+fn path_into_wrappers() -> List<Part> {
+  parts: List<Part> = [:item(0), :case("some"), :field("body")]
+  List.filled_by(size, at => parts[at % 3])
+}
+
+fn named_wrappers(end: Type) -> Schema {
+  wrappers = List.filled_by(size, at => {
+    Definition { name: "T{at}", type: wrapper(at, :named("T{at + 1}")) }
+  })
+
+  Schema.new(:named("T0"), wrappers + [Definition { name: "T{size}", type: end }])
+}
+
+fn many_wrappers() -> Bool {
+  (older, newer) = (Schema.new(small), named_wrappers(large))
+  plan = plan_for(older, newer)
+  output = plan.convert(:int(7))
+  newer.validate(output)
+  output.at(path_into_wrappers()) == :int(7)
+    and plan.changes().count(change => change.action is :wrap(_)) == size
+    and example_for(older, newer).path.is_empty()
+}
+
+// A copy of this text for each wrapper would take 200 GB.
+fn long_text_in_nested_wrappers() -> Bool {
+  text: Type = :primitive(:text)
+  var newer = copy text
+  for at in reverse 0..size { newer = wrapper(at, newer) }
+  value: Value = :text("a".repeat(1_000_000))
+  plan_for(Schema.new(text), Schema.new(newer)).convert(value).at(path_into_wrappers()) == value
+}
+
+fn wide_types_in_many_wrappers() -> Bool {
+  cases: Type = :variant(List.filled_by(size, at => Case { name: "a{at}" }))
+  fields: Type = :record(List.filled_by(size, at => Field { name: "a{at}", type: small }))
+  [cases, fields].all(type => plan_for(Schema.new(type), named_wrappers(type)).steps.size > size)
+}
+
+fn long_circle_of_marks() -> Bool {
+  _ = named_wrappers(:named("T1")) catch malformed {
+    return malformed.place == "T1" and malformed.fault is :circular_marks
+  }
+
+  false
+}
+
 fn run<E>(name: Str, passes: fn() -> Bool fails E) {
   start = Clock.monotonic()
   if not passes() { panic("a large case gave the wrong answer") }
@@ -105,4 +165,8 @@ fn main() {
   run("wide records and variants", wide_types)
   run("coprime cycles", coprime_cycles)
   run("a long list", long_list)
+  run("many wrappers", many_wrappers)
+  run("a long text in nested wrappers", long_text_in_nested_wrappers)
+  run("wide types in many wrappers", wide_types_in_many_wrappers)
+  run("a long circle of marks", long_circle_of_marks)
 }

@@ -9,8 +9,8 @@ import ./resolve { Origin, parents_come_first, place_of }
 pub type Mark = list | field(Text) | case(Text)
 
 // The list's item, the marked field's type or the marked case's payload.
-pub fn marked_type(node: Node, mark: Mark?) -> TypeId? {
-  match (node, try mark) {
+pub fn marked_type(node: Node, mark: Mark) -> TypeId? {
+  match (node, mark) {
     (:list(item), :list) => item
     (:record(fields), :field(name)) => (try fields.get(name)).type
     (:variant(cases), :case(name)) => cases.payloads.get(name)
@@ -51,8 +51,8 @@ pub spec fn is_mark_of(mark: Mark?, type: Type) -> Bool {
   }
 }
 
-pub spec fn are_marks_of(marks: [Mark?], types: [Type]) -> Bool {
-  marks.size == types.size and every id, mark in marks { is_mark_of(mark, types[id]) }
+pub spec fn are_marks_of(marks: Map<TypeId, Mark>, types: [Type]) -> Bool {
+  every id, type in types { is_mark_of(marks.get(id), type) }
 }
 
 pub fn find_mark(type: Type, id: TypeId, origins: [Origin]) -> Mark? fails MalformedSchema {

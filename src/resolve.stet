@@ -21,7 +21,7 @@ pub spec fn parents_come_first(origins: [Origin]) -> Bool {
 pub data Resolved {
   root: TypeId,
   nodes: List<Node>,
-  marks: List<Mark?>,
+  marks: Map<TypeId, Mark>,
   origins: List<Origin>,
   types: ProofOnly<List<Type>>,
 }
@@ -72,7 +72,7 @@ pub fn resolve(take root: Type, take definitions: List<Definition>) -> Resolved 
   claim if is_well_formed(root, definitions) { succeeds and are_sound(definitions, result.types) }
   claim terminates
 
-  var numbering = number_definitions(definitions), nodes = List<Node>(), marks = List<Mark?>()
+  var numbering = number_definitions(definitions), nodes = List<Node>(), marks = Map<TypeId, Mark>()
   root_id = numbering.id_of(root, Origin { parent: none, label: "$" })
   while numbering.waiting.pop_front() is some(type) {
     invariant root_id < numbering.origins.size == nodes.size + numbering.waiting.size
@@ -89,7 +89,7 @@ pub fn resolve(take root: Type, take definitions: List<Definition>) -> Resolved 
 
     spec earlier: List<Type> = numbering.types
     prove identical(earlier[nodes.size], type)
-    marks.push(find_mark(type, nodes.size, numbering.origins))
+    if find_mark(type, nodes.size, numbering.origins) is some(mark) { marks[nodes.size] = mark }
     next = numbering.node_of(type, nodes.size)
     prove every id, node in nodes {
       is_node_of(old definitions, numbering.types, node, numbering.types[id])

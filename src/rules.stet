@@ -98,7 +98,7 @@ spec fn has_defaults(
 }
 
 pub spec fn Comparison.content(self, pair: Pair, output: Value) -> Value? {
-  content_of(try @newer.nodes.get(pair.newer), try @newer.marks.get(pair.newer), output)
+  content_of(try @newer.nodes.get(pair.newer), @newer.marks.get(pair.newer), output)
 }
 
 // `value`, of the pair's old type, is read as `output` under its new type.

@@ -16,7 +16,7 @@ import ./well_formed { is_well_formed, only_defaults_are_left }
 pub type Schema {
   internal readonly root: TypeId,
   internal readonly nodes: List<Node>,
-  internal readonly marks: List<Mark?>,
+  internal readonly marks: Map<TypeId, Mark>,
   internal readonly samples: List<Sample?>,
   origins: List<Origin>,
   // What the user wrote, and the part of it that each node was made from.

@@ -122,12 +122,11 @@ fn visit(
 ) {
   depth: ProofOnly<Int> = proof_only(depth_of(arrival))
   trail[pair] = arrival
-  if comparison.older.samples[pair.older] is none { return }
-
   var outer = pair
   while find_inner_pair(comparison, outer) is some(inner) and not trail.has(inner) {
     decreases comparison.rank(outer)
 
+    if comparison.older.samples[outer.older] is none { return }
     trail[inner] = Arrival { parent: trail.size - 1, part: none, depth }
     outer = inner
   }

@@ -128,7 +128,7 @@ pub spec fn is_trouble(comparison: Comparison, pair: Pair, value: Value, reason:
   older = comparison.older.nodes[pair.older]
   newer = comparison.newer.nodes[pair.newer]
   if comparison.inner_pair(pair) is not none {
-    return (newer, comparison.newer.marks[pair.newer], reason)
+    return (newer, comparison.newer.marks.get(pair.newer), reason)
         is (:record(fields), some(:field(marked)), :no_default(name))
       and name != marked
       and fields.get(name) is some(field)
@@ -179,7 +179,7 @@ pub fn compare(comparison: Comparison, pair: Pair) -> Outcome {
   sample = comparison.older.samples[pair.older] else return :step(:no_values)
   old_node = comparison.older.nodes[pair.older]
   new_node = comparison.newer.nodes[pair.newer]
-  if comparison.newer.marks[pair.newer] is some(mark)
+  if comparison.newer.marks.get(pair.newer) is some(mark)
       and find_inner_pair(comparison, pair) is some(inner) {
     return compare_wrapper(new_node, mark, inner, sample.value)
   }

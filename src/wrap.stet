@@ -12,7 +12,7 @@ pub data WrapStep { mark: Mark, inner: Pair, defaults: Map<Text, Value?> = Map()
 
 pub spec fn is_wrap_step(comparison: Comparison, pair: Pair, step: WrapStep) -> Bool {
   comparison.inner_pair(pair) == step.inner
-    and comparison.newer.marks[pair.newer] == step.mark
+    and comparison.newer.marks.get(pair.newer) == step.mark
     and match (comparison.newer.nodes[pair.newer], step.mark) {
       (:record(fields), :field(marked)) => are_defaults(fields, marked, step.defaults)
       else => step.defaults.is_empty()
@@ -36,8 +36,9 @@ pub fn find_inner_pair(comparison: Comparison, pair: Pair) -> Pair? {
   proved require comparison.has(pair)
   claim result == comparison.inner_pair(pair)
 
+  mark = try comparison.newer.marks.get(pair.newer)
   new_node = comparison.newer.nodes[pair.newer]
-  inner = try marked_type(new_node, comparison.newer.marks[pair.newer])
+  inner = try marked_type(new_node, mark)
   is_read_directly = match (comparison.older.nodes[pair.older], new_node) {
     (:list(_), :list(_)) => true
     (:record(older), :record(newer)) => has_shared_field(older, newer)

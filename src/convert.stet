@@ -7,7 +7,7 @@ import ./rules { Comparison, Pair }
 import ./samples { valid_value_has_sample }
 import ./step { Step, is_step }
 import ./value { Value, weight_of_record }
-import ./wrap { wrapped }
+import ./wrap { is_wrap_step, wrapped }
 
 // An old value, and the pair whose step converts it.
 data Job { pair: Pair, value: Value }
@@ -30,9 +30,9 @@ pub fn run(comparison: Comparison, steps: Map<Pair, Step>, value: Value) -> Valu
   loop {
     invariant is_frame(comparison, steps, top)
     invariant every parent in parents { is_frame(comparison, steps, parent) }
-    invariant are_nested(steps, Job { pair: comparison.root(), value }, parents, top.job)
-    decreases work_left(steps, top.job, top.outputs.size)
-      + parents.sum(parent => 1 + work_left(steps, parent.job, parent.outputs.size + 1))
+    invariant are_nested(steps, Job { pair: comparison.root(), value }, parents, first_job(top))
+    decreases work_left(comparison, steps, top.job, top.outputs.size)
+      + parents.sum(parent => 1 + work_left(comparison, steps, parent.job, parent.outputs.size + 1))
 
     step = steps[top.job.pair]
     proof step_applies(comparison, steps, top.job, top.outputs.size)
@@ -47,7 +47,7 @@ pub fn run(comparison: Comparison, steps: Map<Pair, Step>, value: Value) -> Valu
       none => {
         Frame { job, outputs, wrappers } = take top
         content = assemble(step, job.value, outputs, proof_only(comparison), proof_only(job.pair))
-        output = wrap_all(steps, wrappers, content)
+        output = wrap_all(steps, wrappers, content, proof_only(comparison), proof_only(job))
         top = parents.pop() else return output
         top.outputs.push(output)
       }
@@ -108,11 +108,23 @@ fn assemble(
   }
 }
 
-fn wrap_all(steps: Map<Pair, Step>, wrappers: [Pair], take content: Value) -> Value {
+fn wrap_all(
+  steps: Map<Pair, Step>,
+  wrappers: [Pair],
+  take content: Value,
+  comparison: ProofOnly<Comparison>,
+  job: ProofOnly<Job>,
+) -> Value {
+  proved require are_wrappers(comparison, steps, wrappers, job.pair)
+  proved require comparison.reads_as(job.pair, job.value, content)
+  claim comparison.reads_as(wrappers.first() else job.pair, job.value, result)
+
   var output = content
-  for pair in reverse wrappers {
+  for at, pair in reverse wrappers {
+    invariant comparison.reads_as(wrappers.get(at) else job.pair, job.value, output)
+
     :wrap(wrap) = steps[pair] else panic("a wrapper's step is a wrap")
-    output = wrapped(wrap, output)
+    output = wrapped(wrap, output, proof_only(comparison), proof_only(pair))
   }
 
   output
@@ -174,6 +186,26 @@ spec fn is_frame(comparison: Comparison, steps: Map<Pair, Step>, frame: Frame) -
   is_job(comparison, steps, frame.job)
     and frame.outputs.size <= part_count(steps[frame.job.pair], frame.job.value)
     and are_outputs(comparison, steps[frame.job.pair], frame.job.value, frame.outputs)
+    and are_wrappers(comparison, steps, frame.wrappers, frame.job.pair)
+}
+
+// Each pair's step wraps the pair after it, and the last one's wraps `inner`.
+spec fn are_wrappers(
+  comparison: Comparison,
+  steps: Map<Pair, Step>,
+  wrappers: [Pair],
+  inner: Pair,
+) -> Bool {
+  every at, pair in wrappers {
+    steps.get(pair) is some(:wrap(wrap))
+      and is_wrap_step(comparison, pair, wrap)
+      and wrap.inner == (wrappers.get(at + 1) else inner)
+  }
+}
+
+// The job that a frame was started for.
+spec fn first_job(frame: Frame) -> Job {
+  Job { pair: frame.wrappers.first() else frame.job.pair, value: frame.job.value }
 }
 
 // The first job is the root's, and each parent is waiting for the job after it.
@@ -182,22 +214,27 @@ spec fn are_nested(steps: Map<Pair, Step>, root: Job, parents: [Frame], top: Job
   steps.get(parent.job.pair) is some(step)
     and source_at(step, parent.job.value, parent.outputs.size) is some(:job(awaited))
     and identical(awaited, top)
-    and are_nested(steps, root, parents[..parents.size - 1], parent.job)
+    and are_nested(steps, root, parents[..parents.size - 1], first_job(parent))
 }
 
 // How many more passes of the loop a job needs, when its first `done` parts are ready.
-spec fn work_left(steps: Map<Pair, Step>, job: Job, done: Int) -> Int {
+spec fn work_left(comparison: Comparison, steps: Map<Pair, Step>, job: Job, done: Int) -> Int {
   decreases (
     job.value.weight(),
+    comparison.rank(job.pair),
     (steps.get(job.pair).map(step => part_count(step, job.value)) else 0) - done,
   )
   claim result >= 0
 
   step = steps.get(job.pair) else return 0
+  if step is :wrap(wrap) and comparison.rank(wrap.inner) < comparison.rank(job.pair) {
+    return 1 + work_left(comparison, steps, Job { pair: wrap.inner, value: job.value }, 0)
+  }
+
   source = source_at(step, job.value, done) else return 0
-  rest = work_left(steps, job, done + 1)
+  rest = work_left(comparison, steps, job, done + 1)
   if source is :job(child) and child.value.weight() < job.value.weight() {
-    2 + work_left(steps, child, 0) + rest
+    2 + work_left(comparison, steps, child, 0) + rest
   } else {
     1 + rest
   }
@@ -209,7 +246,13 @@ proof fn step_applies(comparison: Comparison, steps: Map<Pair, Step>, job: Job, 
 
   spec step = steps[job.pair]
 
-  claim is_step(comparison, job.pair, step) and applies(step, job.value)
+  claim is_step(comparison, job.pair, step)
+  claim if step is :wrap(wrap) {
+    is_wrap_step(comparison, job.pair, wrap) and steps.has(wrap.inner)
+  } else {
+    applies(step, job.value)
+  }
+
   claim (source_at(step, job.value, at) is none) == (at >= part_count(step, job.value))
   claim if source_at(step, job.value, at) is some(:job(child)) {
     is_job(comparison, steps, child) and child.value.weight() < job.value.weight()

@@ -2,10 +2,10 @@
 
 import ./graph { aliases_are_not_names, is_valid }
 import ./plan { is_plan, refers_to }
-import ./rules { Comparison, Pair, sources_of }
-import ./samples { valid_value_has_sample }
+import ./rules { Comparison, Pair, share_a_case, sources_of }
+import ./samples { Sample, valid_value_has_sample }
 import ./step { Outcome, Step, is_outcome, is_step, reads_field }
-import ./value { Value }
+import ./value { Value, weight_of_record }
 
 // The step itself changes nothing, though its children's steps may.
 pub fn changes_nothing(step: Step) -> Bool {
@@ -27,9 +27,11 @@ pub proof fn reads_as_itself(
 ) {
   require is_plan(comparison, steps), every _, step in steps { changes_nothing(step) }
   require steps.has(pair), is_valid(comparison.older.nodes, pair.older, value)
+  decreases value.weight()
   claim comparison.reads_as(pair, value, value)
 
   older = comparison.older
+  weight_of_record(value)
   prove is_step(comparison, pair, steps[pair]) and changes_nothing(steps[pair])
   valid_value_has_sample(older.nodes, older.samples, pair.older, value)
   match (older.nodes[pair.older], steps[pair], value) {
@@ -80,7 +82,39 @@ pub proof fn type_matches_itself(comparison: Comparison, pair: Pair, outcome: Ou
     }
   }
 
+  type_is_not_wrapped_in_itself(comparison, pair)
   if is_mirror(comparison) and comparison.older.nodes[pair.older] is :record(fields) {
     prove every name, field in fields { sources_of(name, field, fields) == [name] }
+
+    // Each field reads itself, so none is dropped.
+    if pair.older == pair.newer and outcome is :step(:record(record)) {
+      prove every name, _ in fields {
+        record.fields.get(name) is some(:convert(source, _)) and source == name
+      }
+
+      prove every name, _ in fields { reads_field(record.fields, name) }
+      prove record.dropped.first() is none
+    }
+  }
+}
+
+pub proof fn type_is_not_wrapped_in_itself(comparison: Comparison, pair: Pair) {
+  require comparison.has(pair)
+  claim if is_mirror(comparison)
+      and pair.older == pair.newer
+      and comparison.older.samples[pair.older] is not none {
+    comparison.inner_pair(pair) is none
+  }
+
+  older = comparison.older
+  match (older.nodes[pair.older], older.samples[pair.older]) {
+    (:record(fields), _) => {
+      prove every name, field in fields { sources_of(name, field, fields).has(name) }
+    }
+    (:variant(cases), some(Sample { value: :case(name, payload), .. })) => {
+      valid_value_has_sample(older.nodes, older.samples, cases.payloads[name], payload)
+      prove share_a_case(cases, cases, older.samples)
+    }
+    else => {}
   }
 }

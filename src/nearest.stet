@@ -46,6 +46,21 @@ pub spec fn has_no_shortcuts(trail: Map<Pair, Arrival?>, steps: Map<Pair, Step>)
   }
 }
 
+// The pair inside each wrapper is on the trail, and no farther from the root. `open` is let off.
+pub spec fn has_inner_pairs(
+  comparison: Comparison,
+  trail: Map<Pair, Arrival?>,
+  open: Pair?,
+) -> Bool {
+  every pair, arrival in trail {
+    if open != pair
+        and comparison.inner_pair(pair) is some(inner)
+        and comparison.older.samples[pair.older] is not none {
+      is_within(trail, inner, depth_of(arrival))
+    }
+  }
+}
+
 // Every pair that's less than `depth` from the root has a step.
 spec fn is_searched(
   comparison: Comparison,
@@ -53,10 +68,12 @@ spec fn is_searched(
   steps: Map<Pair, Step>,
   depth: Int,
 ) -> Bool {
-  has_no_shortcuts(trail, steps) and every pair, arrival in trail {
-    depth_of(arrival) >= depth
-      or (steps.get(pair) is some(step) and is_step(comparison, pair, step))
-  }
+  has_no_shortcuts(trail, steps)
+    and has_inner_pairs(comparison, trail, none)
+    and every pair, arrival in trail {
+      depth_of(arrival) >= depth
+        or (steps.get(pair) is some(step) and is_step(comparison, pair, step))
+    }
 }
 
 pub proof fn nothing_breaks_sooner(
@@ -67,6 +84,7 @@ pub proof fn nothing_breaks_sooner(
 ) {
   require next < trail.size, is_within(trail, comparison.root(), 0)
   require is_breadth_first(trail, next), has_no_shortcuts(trail, steps)
+  require has_inner_pairs(comparison, trail, none)
   require every at in 0..next { steps.has(trail.key_at(at)) }
   require every pair, step in steps { is_step(comparison, pair, step) }
   claim is_clear_above(comparison, depth_of(trail.value_at(next)))
@@ -96,10 +114,15 @@ proof fn short_path_is_clear(
   require is_searched(comparison, trail, steps, depth),
     is_within(trail, pair, depth - path.size - 1)
   require is_valid(comparison.older.nodes, pair.older, value)
-  decreases path.size
+  decreases (path.size, comparison.rank(pair))
   claim not leads_to_trouble(comparison, pair, value, path, reason)
 
   step_rules_out_trouble(comparison, pair, steps[pair], value, reason)
+  if comparison.inner_pair(pair) is some(inner) {
+    valid_value_has_sample(comparison.older.nodes, comparison.older.samples, pair.older, value)
+    short_path_is_clear(comparison, trail, steps, depth, inner, value, path, reason)
+  }
+
   if path.first() is some(part) and value.child(part) is some(inner) {
     prove every child: Pair {
       if descends(comparison, pair, part, child) {

@@ -6,13 +6,15 @@ import ./faithful {
   are_case_aliases, are_field_nodes, are_payloads, are_same_aliases, is_node_of, stands_for,
 }
 import ./graph { Cases, FieldNode }
-import ./meaning { is_value_of }
+import ./marks { is_mark_of }
+import ./meaning { graph_has_same_values, is_value_of }
 import ./names { shape_of }
 import ./primitive { widened }
-import ./rules { Comparison, Pair, sources_of, target_of }
+import ./rules { Comparison, Pair, content_of, share_a_case, share_a_field, sources_of, target_of }
+import ./samples { valid_value_has_sample }
 import ./schema { Schema }
 import ./value { Value, weight_of_record }
-import ./well_formed { behind_mark }
+import ./well_formed { behind_mark, mark_leads_as_written }
 
 // The two descriptions say that this whole old value is read as `output`.
 pub spec fn is_reading(comparison: Comparison, value: Value, output: Value) -> Bool {
@@ -173,7 +175,7 @@ proof fn pair_reads_as_described(
 ) {
   require is_id_of(comparison.older, pair.older, older),
     is_id_of(comparison.newer, pair.newer, newer)
-  decreases value.weight()
+  decreases output.weight()
   claim agree(comparison, pair, older, newer, value, output)
 
   node_is_as_written(comparison.older, pair.older)
@@ -182,6 +184,16 @@ proof fn pair_reads_as_described(
   new_type = comparison.newer.types[pair.newer]
   old_node = comparison.older.nodes[pair.older]
   new_node = comparison.newer.nodes[pair.newer]
+  wraps_as_described(comparison, pair)
+  if comparison.inner_pair(pair) is some(inner) {
+    content_is_as_written(comparison.newer, pair.newer, output)
+    if behind_mark(new_type) is some(inner_type) and held_by(new_type, output) is some(held) {
+      pair_reads_as_described(comparison, inner, older, inner_type, value, held)
+    }
+
+    return
+  }
+
   match (old_type, new_type, value, output) {
     (
       :list(old_item) | :wrapper_list(old_item),
@@ -199,7 +211,7 @@ proof fn pair_reads_as_described(
       }
     }
     (:record(old_fields), :record(new_fields), :record(entries), :record(outputs)) => {
-      weight_of_record(value)
+      weight_of_record(output)
       if old_node is :record(old_nodes) and new_node is :record(new_nodes) {
         prove every field in new_fields {
           are_sources(sources_of(field.name, new_nodes[field.name], old_nodes), field, old_fields)
@@ -301,4 +313,117 @@ proof fn sources_are_as_written(
   }
 
   prove if sources.size > 1 { sources.has(sources[1]) and sources[0] != sources[1] }
+}
+
+proof fn wraps_as_described(comparison: Comparison, pair: Pair) {
+  require comparison.has(pair)
+
+  spec old_type = comparison.older.types[pair.older]
+  spec new_type = comparison.newer.types[pair.newer]
+
+  claim if behind_mark(new_type) is some(type)
+      and have_nothing_in_common(comparison.older.description.definitions, old_type, new_type) {
+    comparison.inner_pair(pair) is some(inner) and is_id_of(comparison.newer, inner.newer, type)
+  } else {
+    comparison.inner_pair(pair) is none
+  }
+
+  (older, newer) = (comparison.older, comparison.newer)
+  node_is_as_written(older, pair.older)
+  node_is_as_written(newer, pair.newer)
+  mark_leads_as_written(
+    newer.description.definitions, newer.types, newer.nodes, newer.marks, pair.newer,
+  )
+  match (old_type, new_type, older.nodes[pair.older], newer.nodes[pair.newer]) {
+    (:record(old_fields), :record(new_fields), :record(old_nodes), :record(new_nodes)) =>
+      fields_are_shared_as_written(comparison, old_fields, new_fields, old_nodes, new_nodes)
+    (:variant(old_cases), :variant(new_cases), :variant(old_nodes), :variant(new_nodes)) =>
+      cases_are_shared_as_written(comparison, old_cases, new_cases, old_nodes, new_nodes)
+    else => {}
+  }
+}
+
+proof fn fields_are_shared_as_written(
+  comparison: Comparison,
+  old_fields: [Field],
+  new_fields: [Field],
+  old_nodes: Map<Text, FieldNode>,
+  new_nodes: Map<Text, FieldNode>,
+) {
+  require are_field_nodes(
+    comparison.older.description.definitions, comparison.older.types, old_nodes, old_fields,
+  )
+  require are_field_nodes(
+    comparison.newer.description.definitions, comparison.newer.types, new_nodes, new_fields,
+  )
+  claim share_a_field(old_nodes, new_nodes)
+    == any field in new_fields { not has_no_source(field, old_fields) }
+
+  prove every at, field in new_fields {
+    sources_of(field.name, new_nodes.value_at(at), old_nodes).is_empty()
+      == has_no_source(field, old_fields)
+  } by {
+    sources_are_as_written(comparison.older, old_nodes, old_fields, new_nodes.value_at(at), field)
+  }
+}
+
+proof fn cases_are_shared_as_written(
+  comparison: Comparison,
+  old_cases: [Case],
+  new_cases: [Case],
+  old_nodes: Cases,
+  new_nodes: Cases,
+) {
+  require are_payloads(
+    comparison.older.description.definitions, comparison.older.types, old_nodes.payloads, old_cases,
+  )
+  require are_payloads(
+    comparison.newer.description.definitions, comparison.newer.types, new_nodes.payloads, new_cases,
+  )
+  require are_case_aliases(new_nodes, new_cases)
+  claim share_a_case(old_nodes, new_nodes, comparison.older.samples) == any source in old_cases {
+    not has_no_values(comparison.older.description.definitions, source.payload)
+      and any target in new_cases { answers_to(target.name, target.aliases, source.name) }
+  }
+
+  older = comparison.older
+  prove every at, source in old_cases {
+    (older.samples[old_nodes.payloads.value_at(at)] is none)
+      == has_no_values(older.description.definitions, source.payload)
+  } by {
+    sample_is_as_described(older, old_nodes.payloads.value_at(at), source.payload)
+  }
+
+  prove every source in old_cases {
+    (target_of(source.name, new_nodes) is not none)
+      == any target in new_cases { answers_to(target.name, target.aliases, source.name) }
+  }
+}
+
+proof fn sample_is_as_described(schema: Schema, id: Size, type: Type) {
+  require is_id_of(schema, id, type)
+  claim (schema.samples[id] is none) == has_no_values(schema.description.definitions, type)
+
+  definitions = schema.description.definitions
+  if schema.samples[id] is some(sample) {
+    graph_has_same_values(definitions, schema.types, schema.nodes, id, type, sample.value)
+  } else {
+    prove every value: Value { not is_value_of(definitions, type, value) } by {
+      graph_has_same_values(definitions, schema.types, schema.nodes, id, type, value)
+      if is_value_of(definitions, type, value) {
+        valid_value_has_sample(schema.nodes, schema.samples, id, value)
+      }
+    }
+  }
+}
+
+proof fn content_is_as_written(schema: Schema, id: Size, output: Value) {
+  require id < schema.nodes.size
+  claim identical(
+    content_of(schema.nodes[id], schema.marks.get(id), output),
+    held_by(schema.types[id], output),
+  )
+
+  node_is_as_written(schema, id)
+  prove is_mark_of(schema.marks.get(id), schema.types[id])
 }

@@ -6,7 +6,7 @@ import ./faithful {
   node_stays_faithful, stands_for, starts_with,
 }
 import ./graph { Cases, FieldNode, Node, TypeId, aliases_are_not_names, is_closed, refers_below }
-import ./marks { Mark, are_marks_of, find_mark }
+import ./marks { Mark, are_marks_of, find_mark, is_mark_of }
 import ./members { Names, added_members_are_apart, are_apart, case_members, field_members }
 import ./names { definition_of, name_means_its_definition, shape_named, followed, synonym_count }
 import ./well_formed { are_sound, are_well_formed, covers_definitions, is_sound, is_well_formed }
@@ -85,6 +85,8 @@ pub fn resolve(take root: Type, take definitions: List<Definition>) -> Resolved 
       is_node_of(old definitions, numbering.types, node, numbering.types[id])
     }
 
+    invariant every id in 0..nodes.size { is_mark_of(marks.get(id), numbering.types[id]) }
+    invariant every id, _ in marks { id < nodes.size }
     decreases numbering.work_left()
 
     spec earlier: List<Type> = numbering.types

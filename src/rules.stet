@@ -69,7 +69,11 @@ pub spec fn Comparison.inner_pair(self, pair: Pair) -> Pair? {
 }
 
 // This falls with each wrap, which shows that wrapping ends.
-pub spec fn Comparison.rank(self, pair: Pair) -> Int { rank_of(@newer.ranks, pair.newer) }
+pub spec fn Comparison.rank(self, pair: Pair) -> Int {
+  claim result >= 0
+
+  rank_of(@newer.ranks, pair.newer)
+}
 
 // What a wrapper holds behind its mark, if `output` is that and the wrapper's defaults, and no
 // more.
@@ -148,7 +152,17 @@ pub spec fn Comparison.reads_as(self, pair: Pair, value: Value, output: Value) -
 pub proof fn reading_is_valid(comparison: Comparison, pair: Pair, value: Value, output: Value) {
   require is_valid(comparison.older.nodes, pair.older, value)
   require comparison.reads_as(pair, value, output)
+  decreases output.weight()
   claim is_valid(comparison.newer.nodes, pair.newer, output)
+
+  weight_of_record(output)
+  if comparison.inner_pair(pair) is some(inner) {
+    if comparison.content(pair, output) is some(content) {
+      reading_is_valid(comparison, inner, value, content)
+    }
+
+    return
+  }
 
   match (comparison.older.nodes[pair.older], comparison.newer.nodes[pair.newer], value, output) {
     (:list(older), :list(newer), :list(items), :list(outputs)) => {

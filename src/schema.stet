@@ -2,16 +2,16 @@
 
 import ./circles { are_ranks, rank_wrappers }
 import ./description { Definition, Description, MalformedSchema, Type }
-import ./faithful { is_faithful, stands_for }
+import ./faithful { is_faithful, is_node_of, stands_for }
 import ./graph {
   InvalidValue, Node, TypeId, aliases_are_not_names, find_invalid, is_closed, is_valid,
 }
-import ./marks { Mark, are_marks_of }
+import ./marks { Mark, are_marks_of, is_mark_of }
 import ./meaning { graph_has_same_values, is_value_of }
 import ./resolve { Origin, Resolved, parents_come_first, place_of, resolve }
 import ./samples { Sample, are_samples, find_samples, valid_value_has_sample }
 import ./value { Value }
-import ./well_formed { is_well_formed, only_defaults_are_left }
+import ./well_formed { is_well_formed, only_defaults_and_circles_are_left }
 
 pub type Schema {
   internal readonly root: TypeId,
@@ -57,8 +57,9 @@ pub fn Schema.new(take root: Type, take definitions: List<Definition> = []) -> S
 
   description: ProofOnly<Description> = proof_only(Description { root, definitions })
   resolved = resolve(root, definitions)
-  proof only_defaults_are_left(
+  proof only_defaults_and_circles_are_left(
     description.root, description.definitions, resolved.root, resolved.types, resolved.nodes,
+    resolved.marks,
   )
   refuse_invalid_defaults(resolved.nodes, resolved.origins)
   ranks = rank_wrappers(resolved.nodes, resolved.marks, resolved.origins)
@@ -125,4 +126,14 @@ pub fn Schema.place(self, id: TypeId) -> Text {
   require id < @nodes.size
 
   place_of(@origins, @origins[id])
+}
+
+internal proof fn marked_field_has_no_default(schema: Schema, id: TypeId) {
+  require id < schema.nodes.size
+  claim if schema.nodes[id] is :record(fields) and schema.marks.get(id) is some(:field(name)) {
+    fields.get(name) is some(field) and field.default is none
+  }
+
+  prove is_node_of(schema.description.definitions, schema.types, schema.nodes[id], schema.types[id])
+  prove is_mark_of(schema.marks.get(id), schema.types[id])
 }

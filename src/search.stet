@@ -1,9 +1,11 @@
 // Visits every pair of types that reading an old value can come to, nearest first.
 
-import ./example { Arrival, Example, can_hold, depth_of, example_of, is_example, is_trail, pair_at }
-import ./identity { changes_nothing, is_mirror, type_matches_itself }
+import ./example {
+  Arrival, Example, arrives, can_hold, depth_of, example_of, is_example, is_trail, pair_at,
+}
+import ./identity { changes_nothing, is_mirror, type_is_not_wrapped_in_itself, type_matches_itself }
 import ./nearest {
-  has_no_shortcuts, is_breadth_first, is_nearest, is_within, nothing_breaks_sooner,
+  has_inner_pairs, has_no_shortcuts, is_breadth_first, is_nearest, is_within, nothing_breaks_sooner,
 }
 import ./plan { Plan, is_for, is_plan, refers_to }
 import ./rules { Comparison, Pair }
@@ -31,7 +33,7 @@ pub fn search(take comparison: Comparison) -> Verdict {
     invariant done <= trail.size and is_within(trail, comparison.root(), 0)
     invariant is_trail(comparison, trail) and are_pairs(comparison, trail)
     invariant is_breadth_first(trail, done)
-    invariant has_no_shortcuts(trail, steps)
+    invariant has_no_shortcuts(trail, steps) and has_inner_pairs(comparison, trail, none)
     invariant every at in 0..done { steps.has(trail.key_at(at)) }
     invariant every pair, step in steps {
       is_step(comparison, pair, step) and every child: Pair {
@@ -40,8 +42,7 @@ pub fn search(take comparison: Comparison) -> Verdict {
     }
 
     invariant if is_mirror(comparison) {
-      (every pair, _ in trail { pair.older == pair.newer })
-        and every _, step in steps { changes_nothing(step) }
+      is_diagonal(trail) and every _, step in steps { changes_nothing(step) }
     }
 
     decreases comparison.older.nodes.size * comparison.newer.nodes.size - done
@@ -70,6 +71,14 @@ spec fn are_pairs(comparison: Comparison, trail: Map<Pair, Arrival?>) -> Bool {
   every pair, _ in trail { comparison.has(pair) }
 }
 
+spec fn is_diagonal(trail: Map<Pair, Arrival?>) -> Bool {
+  every pair, _ in trail { pair.older == pair.newer }
+}
+
+spec fn is_no_deeper(trail: Map<Pair, Arrival?>, depth: Int) -> Bool {
+  every at in 0..trail.size { depth_of(trail.value_at(at)) <= depth }
+}
+
 proof fn pairs_are_finite(comparison: Comparison, trail: Map<Pair, Arrival?>) {
   require are_pairs(comparison, trail)
   claim trail.size <= comparison.older.nodes.size * comparison.newer.nodes.size
@@ -93,16 +102,28 @@ fn visit_children(
 ) {
   proved require is_trail(comparison, trail) and are_pairs(comparison, trail)
   proved require parent < trail.size and is_step(comparison, trail.key_at(parent), step)
+  proved require has_inner_pairs(comparison, trail, none)
+  proved require is_no_deeper(trail, depth_of(trail.value_at(parent)) + 1)
   claim is_trail(comparison, trail) and are_pairs(comparison, trail)
+  claim has_inner_pairs(comparison, trail, none)
   claim extends(trail, old trail, depth_of((old trail).value_at(parent)) + 1)
   claim every child: Pair {
-    trail.has(child) == ((old trail).has(child) or refers_to(step, child))
+    if refers_to(step, child) { trail.has(child) }
   }
+
+  spec stays_diagonal = is_mirror(comparison) and is_diagonal(old trail) and every child: Pair {
+    if refers_to(step, child) { child.older == child.newer }
+  }
+
+  claim if stays_diagonal { is_diagonal(trail) }
 
   spec depth = depth_of(trail.value_at(parent)) + 1
   links = links_of(step, proof_only(comparison), proof_only(trail.key_at(parent)))
   for at, link in links {
-    invariant extends(trail, old trail, depth)
+    invariant extends(trail, old trail, depth) and is_no_deeper(trail, depth)
+    invariant is_trail(comparison, trail) and are_pairs(comparison, trail)
+    invariant has_inner_pairs(comparison, trail, none)
+    invariant if stays_diagonal { is_diagonal(trail) }
     invariant every earlier in links[..at] { trail.has(earlier.child) }
 
     if not trail.has(link.child) {
@@ -120,10 +141,30 @@ fn visit(
   pair: Pair,
   take arrival: Arrival?,
 ) {
+  proved require is_trail(comparison, trail) and are_pairs(comparison, trail)
+  proved require has_inner_pairs(comparison, trail, none) and is_no_deeper(trail, depth_of(arrival))
+  proved require comparison.has(pair) and not trail.has(pair)
+  proved require arrives(comparison, trail, trail.size, pair, arrival)
+  claim is_trail(comparison, trail) and are_pairs(comparison, trail)
+  claim has_inner_pairs(comparison, trail, none)
+  claim extends(trail, old trail, depth_of(arrival)) and is_within(trail, pair, depth_of(arrival))
+  claim if is_mirror(comparison) and is_diagonal(old trail) and pair.older == pair.newer {
+    is_diagonal(trail)
+  }
+
+  proof type_is_not_wrapped_in_itself(comparison, pair)
   depth: ProofOnly<Int> = proof_only(depth_of(arrival))
   trail[pair] = arrival
   var outer = pair
   while find_inner_pair(comparison, outer) is some(inner) and not trail.has(inner) {
+    invariant trail.size > (old trail).size and trail.key_at(trail.size - 1) == outer
+    invariant is_trail(comparison, trail) and are_pairs(comparison, trail)
+    invariant has_inner_pairs(comparison, trail, outer) and is_no_deeper(trail, depth)
+    invariant extends(trail, old trail, depth) and is_within(trail, pair, depth)
+    invariant if is_mirror(comparison) and is_diagonal(old trail) and pair.older == pair.newer {
+      outer == pair and is_diagonal(trail)
+    }
+
     decreases comparison.rank(outer)
 
     if comparison.older.samples[outer.older] is none { return }
@@ -153,7 +194,7 @@ fn links_of(step: Step, comparison: ProofOnly<Comparison>, pair: ProofOnly<Pair>
   }
 
   claim every child: Pair {
-    if refers_to(step, child) {
+    if refers_to(step, child) and step is not :wrap(_) {
       any link in result { link.child == child }
     }
   }

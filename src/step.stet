@@ -4,6 +4,7 @@ import ./graph { Cases, FieldNode, Node, is_valid }
 import ./marks { Mark }
 import ./primitive { Primitive }
 import ./rules { Comparison, Pair, sources_of, target_of }
+import ./schema { marked_field_has_no_default }
 import ./value { Value }
 import ./wrap { WrapStep, find_inner_pair, is_wrap_step }
 
@@ -181,6 +182,7 @@ pub fn compare(comparison: Comparison, pair: Pair) -> Outcome {
   new_node = comparison.newer.nodes[pair.newer]
   if comparison.newer.marks.get(pair.newer) is some(mark)
       and find_inner_pair(comparison, pair) is some(inner) {
+    proof marked_field_has_no_default(comparison.newer, pair.newer)
     return compare_wrapper(new_node, mark, inner, sample.value)
   }
 
@@ -200,6 +202,13 @@ fn compare_wrapper(wrapper: Node, mark: Mark, inner: Pair, sample: Value) -> Out
   var defaults = Map<Text, Value?>()
   if wrapper is :record(fields) and mark is :field(marked) {
     for name, field in fields {
+      invariant every done, _ in fields { _rest.has(done) or defaults.has(done) }
+      invariant every done, default in defaults {
+        fields.get(done) is some(new_field)
+          and identical(default, new_field.default)
+          and (default is not none or done == marked)
+      }
+
       if field.default is none and name != marked {
         return :trouble(Trouble { value: sample, reason: :no_default(name) })
       }

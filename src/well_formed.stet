@@ -1,9 +1,10 @@
 // Which descriptions are well formed, and a proof that their graphs show it. Nothing here runs.
 
+import ./circles { ends, ends_within, has_no_circles, inner_of }
 import ./description { Definition, Field, Type }
 import ./faithful { is_faithful, is_node_of, stands_for }
-import ./graph { Node, is_valid }
-import ./marks { is_well_marked }
+import ./graph { Node, TypeId, is_valid }
+import ./marks { Mark, are_marks_of, is_mark_of, is_well_marked }
 import ./meaning { graph_has_same_values, is_value_of }
 import ./members { are_apart, case_members, field_members }
 import ./names { shape_of }
@@ -42,7 +43,7 @@ spec fn default_fits(definitions: [Definition], field: Field) -> Bool {
 // many types, so that's the same as never coming back to one.
 spec fn marks_end(definitions: [Definition], type: Type) -> Bool {
   opaque
-  any count: Size { marks_end_within(definitions, type, count) }
+  any count: Int { marks_end_within(definitions, type, count) }
 }
 
 spec fn marks_end_within(definitions: [Definition], type: Type, count: Int) -> Bool {
@@ -76,24 +77,25 @@ pub spec fn covers_definitions(definitions: [Definition], types: [Type]) -> Bool
   }
 }
 
-// Once a description has a faithful graph, only its defaults can be wrong.
-pub proof fn only_defaults_are_left(
+// Once a description has a faithful graph, only its defaults and circles of marks can be wrong.
+pub proof fn only_defaults_and_circles_are_left(
   root: Type,
   definitions: [Definition],
   root_id: Int,
   types: [Type],
   nodes: [Node],
+  marks: Map<TypeId, Mark>,
 ) {
   require is_faithful(definitions, types, nodes), covers_definitions(definitions, types)
-  require stands_for(definitions, types, root_id, root)
+  require stands_for(definitions, types, root_id, root), are_marks_of(marks, types)
 
   spec has_valid_defaults = every node in nodes { defaults_are_valid(nodes, node) }
 
-  claim if has_valid_defaults { is_well_formed(root, definitions) }
-  claim if are_sound(definitions, types) { has_valid_defaults }
+  claim if has_valid_defaults and has_no_circles(nodes, marks) { is_well_formed(root, definitions) }
+  claim if are_sound(definitions, types) { has_valid_defaults and has_no_circles(nodes, marks) }
 
-  if has_valid_defaults {
-    numbered_type_is_sound(definitions, types, nodes, root_id, root)
+  if has_valid_defaults and has_no_circles(nodes, marks) {
+    numbered_type_is_sound(definitions, types, nodes, marks, root_id, root)
 
     // The same goes for each definition, through its own node.
     prove every definition in definitions {
@@ -103,13 +105,19 @@ pub proof fn only_defaults_are_left(
         }
       }
     } by {
-      numbered_type_is_sound(definitions, types, nodes, id, definition.type)
+      numbered_type_is_sound(definitions, types, nodes, marks, id, definition.type)
     }
   }
 
   if are_sound(definitions, types) {
     prove every id, node in nodes { defaults_are_valid(nodes, node) } by {
       defaults_agree(definitions, types, nodes, id)
+    }
+
+    prove every id in 0..nodes.size { ends(nodes, marks, id) } by {
+      prove is_node_of(definitions, types, nodes[id], types[id])
+      prove is_sound(definitions, types[id])
+      ends_agree(definitions, types, nodes, marks, id, types[id])
     }
   }
 }
@@ -118,27 +126,38 @@ proof fn numbered_type_is_sound(
   definitions: [Definition],
   types: [Type],
   nodes: [Node],
+  marks: Map<TypeId, Mark>,
   id: Int,
   type: Type,
 ) {
   require is_faithful(definitions, types, nodes), stands_for(definitions, types, id, type)
   require every node in nodes { defaults_are_valid(nodes, node) }
+  require are_marks_of(marks, types), has_no_circles(nodes, marks)
   decreases type.weight()
   claim is_sound(definitions, type)
 
+  ends_agree(definitions, types, nodes, marks, id, type)
+  prove is_mark_of(marks.get(id), types[id])
   match (type, nodes[id]) {
     (:list(item) | :wrapper_list(item), :list(item_id)) =>
-      numbered_type_is_sound(definitions, types, nodes, item_id, item)
+      numbered_type_is_sound(definitions, types, nodes, marks, item_id, item)
     (:record(fields), :record(field_nodes)) => {
       defaults_agree(definitions, types, nodes, id)
       prove every at, field in fields { is_sound(definitions, field.type) } by {
-        numbered_type_is_sound(definitions, types, nodes, field_nodes.value_at(at).type, field.type)
+        numbered_type_is_sound(
+          definitions,
+          types,
+          nodes,
+          marks,
+          field_nodes.value_at(at).type,
+          field.type,
+        )
       }
     }
     (:variant(cases), :variant(case_nodes)) => {
       prove every at, case in cases { is_sound(definitions, case.payload) } by {
         payload_id = case_nodes.payloads.value_at(at)
-        numbered_type_is_sound(definitions, types, nodes, payload_id, case.payload)
+        numbered_type_is_sound(definitions, types, nodes, marks, payload_id, case.payload)
       }
     }
     else => {}
@@ -163,5 +182,65 @@ proof fn defaults_agree(definitions: [Definition], types: [Type], nodes: [Node],
         graph_has_same_values(definitions, types, nodes, field_id, field.type, default)
       }
     }
+  }
+}
+
+// A node's mark leads to the type that was written behind it.
+pub proof fn mark_leads_as_written(
+  definitions: [Definition],
+  types: [Type],
+  nodes: [Node],
+  marks: Map<TypeId, Mark>,
+  id: TypeId,
+) {
+  require is_faithful(definitions, types, nodes), are_marks_of(marks, types), id < nodes.size
+  claim match behind_mark(types[id]) {
+    some(type) =>
+      inner_of(nodes, marks, id) is some(inner) and stands_for(definitions, types, inner, type)
+    none => inner_of(nodes, marks, id) is none
+  }
+
+  prove is_node_of(definitions, types, nodes[id], types[id])
+  prove is_mark_of(marks.get(id), types[id])
+}
+
+proof fn ends_agree(
+  definitions: [Definition],
+  types: [Type],
+  nodes: [Node],
+  marks: Map<TypeId, Mark>,
+  id: TypeId,
+  type: Type,
+) {
+  require is_faithful(definitions, types, nodes), are_marks_of(marks, types)
+  require stands_for(definitions, types, id, type)
+  claim ends(nodes, marks, id) == marks_end(definitions, type)
+
+  prove every count: Int {
+    ends_within(nodes, marks, id, count) == marks_end_within(definitions, type, count)
+  } by {
+    counts_agree(definitions, types, nodes, marks, id, type, count)
+  }
+}
+
+proof fn counts_agree(
+  definitions: [Definition],
+  types: [Type],
+  nodes: [Node],
+  marks: Map<TypeId, Mark>,
+  id: TypeId,
+  type: Type,
+  count: Int,
+) {
+  require is_faithful(definitions, types, nodes), are_marks_of(marks, types)
+  require stands_for(definitions, types, id, type)
+  decreases count
+  claim ends_within(nodes, marks, id, count) == marks_end_within(definitions, type, count)
+
+  mark_leads_as_written(definitions, types, nodes, marks, id)
+  if count > 0
+      and behind_mark(types[id]) is some(next)
+      and inner_of(nodes, marks, id) is some(inner) {
+    counts_agree(definitions, types, nodes, marks, inner, next, count - 1)
   }
 }

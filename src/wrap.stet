@@ -79,13 +79,29 @@ fn is_shared_case(name: Text, old_cases: Cases, new_cases: Cases, samples: [Samp
       or (new_cases.aliases.get(name) is some(target) and new_cases.payloads.has(target)))
 }
 
-pub fn wrapped(step: WrapStep, take content: Value) -> Value {
+pub fn wrapped(
+  step: WrapStep,
+  take content: Value,
+  comparison: ProofOnly<Comparison>,
+  pair: ProofOnly<Pair>,
+) -> Value {
+  proved require is_wrap_step(comparison, pair, step)
+  claim identical(comparison.content(pair, result), some(content))
+
   match step.mark {
     :list => Value.list_of([content])
     :case(name) => Value.case_of(name, content)
     :field(_) => {
       var entries = Map<Text, Value>()
-      for name, default in step.defaults { entries[name] = default else content }
+      for name, default in step.defaults {
+        invariant every done, _ in step.defaults { _rest.has(done) or entries.has(done) }
+        invariant every done, entry in entries {
+          step.defaults.get(done) is some(listed) and identical(entry, listed else content)
+        }
+
+        entries[name] = default else content
+      }
+
       :record(Frozen.of(entries))
     }
   }

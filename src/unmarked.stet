@@ -1,0 +1,115 @@
+// Proves that marks only turn breaks into plans. Nothing here runs.
+
+import ./graph { FieldNode, is_valid }
+import ./plan { Plan, is_plan }
+import ./rules { Comparison, Pair, share_a_case, sources_of }
+import ./samples { valid_value_has_sample }
+import ./schema { marked_field_has_no_default }
+import ./step { Step, is_step }
+import ./value { Value, weight_of_record }
+
+// The two compare the same graphs, but the new schema in `plain` has no marks.
+pub spec fn is_without_marks(plain: Comparison, marked: Comparison) -> Bool {
+  identical(plain.older, marked.older)
+    and identical(plain.widenings, marked.widenings)
+    and identical(plain.newer.nodes, marked.newer.nodes)
+    and plain.newer.root == marked.newer.root
+    and plain.newer.marks.is_empty()
+}
+
+// The very same steps follow the rules with the marks on, and none of them is a wrap.
+pub proof fn plan_survives_marks(plan: Plan, marked: Comparison) {
+  require is_without_marks(plan.comparison, marked)
+  claim is_plan(marked, plan.steps)
+  claim every _, step in plan.steps { step is not :wrap(_) }
+
+  prove every pair, step in plan.steps { is_step(marked, pair, step) and step is not :wrap(_) } by {
+    step_survives_marks(plan.comparison, marked, pair, step)
+  }
+}
+
+// A value that could be read is read in the same way with the marks on, so it can't be an example.
+pub proof fn reading_survives_marks(
+  plain: Comparison,
+  marked: Comparison,
+  pair: Pair,
+  value: Value,
+  output: Value,
+) {
+  require is_without_marks(plain, marked), is_valid(plain.older.nodes, pair.older, value)
+  require plain.reads_as(pair, value, output)
+  decreases output.weight()
+  claim marked.reads_as(pair, value, output)
+
+  weight_of_record(output)
+  prove plain.inner_pair(pair) is none
+  match (plain.older.nodes[pair.older], plain.newer.nodes[pair.newer], value, output) {
+    (:list(older), :list(newer), :list(items), :list(outputs)) => {
+      child = Pair { older, newer }
+      prove every at, item in items { marked.reads_as(child, item, outputs[at]) } by {
+        reading_survives_marks(plain, marked, child, item, outputs[at])
+      }
+    }
+    (:record(old_fields), :record(new_fields), :record(entries), :record(outputs)) => {
+      filled_record_is_not_wrapped(marked, pair, old_fields, new_fields)
+      prove every name, field in new_fields {
+        if sources_of(name, field, old_fields) is [source] {
+          child = Pair { older: old_fields[source].type, newer: field.type }
+          marked.reads_as(child, entries[source], outputs[name])
+        }
+      } by {
+        if sources_of(name, field, old_fields) is [source] {
+          child = Pair { older: old_fields[source].type, newer: field.type }
+          reading_survives_marks(plain, marked, child, entries[source], outputs[name])
+        }
+      }
+    }
+    (:variant(old_cases), :variant(new_cases), :case(name, payload), :case(new_name, filled)) => {
+      child = Pair { older: old_cases.payloads[name], newer: new_cases.payloads[new_name] }
+      valid_value_has_sample(plain.older.nodes, plain.older.samples, child.older, payload)
+      prove share_a_case(old_cases, new_cases, marked.older.samples)
+      reading_survives_marks(plain, marked, child, payload, filled)
+    }
+    else => {}
+  }
+}
+
+// A marked field has no default, so if every field can be filled, that one has a source.
+proof fn filled_record_is_not_wrapped(
+  comparison: Comparison,
+  pair: Pair,
+  old_fields: Map<Text, FieldNode>,
+  new_fields: Map<Text, FieldNode>,
+) {
+  require comparison.has(pair)
+  require comparison.older.nodes[pair.older] is :record(older) and identical(older, old_fields)
+  require comparison.newer.nodes[pair.newer] is :record(newer) and identical(newer, new_fields)
+  require every name, field in new_fields {
+    field.default is not none or not sources_of(name, field, old_fields).is_empty()
+  }
+
+  claim comparison.inner_pair(pair) is none
+
+  marked_field_has_no_default(comparison.newer, pair.newer)
+}
+
+proof fn step_survives_marks(plain: Comparison, marked: Comparison, pair: Pair, step: Step) {
+  require is_without_marks(plain, marked), is_step(plain, pair, step)
+  claim is_step(marked, pair, step) and step is not :wrap(_)
+
+  older = marked.older
+  prove plain.inner_pair(pair) is none
+  sample = older.samples[pair.older] else return
+  match (older.nodes[pair.older], marked.newer.nodes[pair.newer], sample.value) {
+    (:record(old_fields), :record(new_fields), _) =>
+      filled_record_is_not_wrapped(marked, pair, old_fields, new_fields)
+    // The plan must have found a new case for the sample.
+    (:variant(old_cases), :variant(new_cases), :case(name, payload)) => {
+      valid_value_has_sample(older.nodes, older.samples, old_cases.payloads[name], payload)
+      prove share_a_case(old_cases, new_cases, older.samples)
+    }
+    else => {}
+  }
+
+  prove marked.inner_pair(pair) is none
+}

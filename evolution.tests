@@ -47,6 +47,21 @@ test "trouble that only shows on the second time round a recursion is found" {
   expect verdict(counts, evens) == "more(end) breaks at $:more: the new type has no case for end"
 }
 
+test "the README's optional field is a wrap in the plan's steps" {
+  optional_text: Type =
+    :variant([Case { name: "none" }, Case { name: "some", payload: text, is_wrapper: true }])
+
+  older = Schema.new(:record([Field { name: "email", type: text }]))
+  newer = Schema.new(:record([Field { name: "email", type: optional_text }]))
+  :compatible(plan) = check(older, newer) else panic("expected a plan")
+  expect "{plan.convert(Value.record_of([("email", :text("a@b"))]))}" == `{email: some("a@b")}`
+  expect plan.steps[plan.root()] is :record(record)
+    and record.fields["email"] is :convert("email", pair)
+    and plan.steps[pair] is :wrap(step)
+    and step.mark == :case("some")
+    and plan.steps[step.inner] == :keep
+}
+
 fn with_endless(root: Type) -> Schema { Schema.new(root, [endless()]) }
 
 test "a type with no finite values raises no false alarm" {

@@ -113,7 +113,6 @@ pub proof fn type_is_not_wrapped_in_itself(comparison: Comparison, pair: Pair) {
     }
     (:variant(cases), some(Sample { value: :case(name, payload), .. })) => {
       valid_value_has_sample(older.nodes, older.samples, cases.payloads[name], payload)
-      prove share_a_case(cases, cases, older.samples)
     }
     else => {}
   }

@@ -329,8 +329,6 @@ proof fn wraps_as_described(comparison: Comparison, pair: Pair) {
   }
 
   (older, newer) = (comparison.older, comparison.newer)
-  node_is_as_written(older, pair.older)
-  node_is_as_written(newer, pair.newer)
   mark_leads_as_written(
     newer.description.definitions, newer.types, newer.nodes, newer.marks, pair.newer,
   )
@@ -392,11 +390,6 @@ proof fn cases_are_shared_as_written(
       == has_no_values(older.description.definitions, source.payload)
   } by {
     sample_is_as_described(older, old_nodes.payloads.value_at(at), source.payload)
-  }
-
-  prove every source in old_cases {
-    (target_of(source.name, new_nodes) is not none)
-      == any target in new_cases { answers_to(target.name, target.aliases, source.name) }
   }
 }
 

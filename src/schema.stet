@@ -133,7 +133,4 @@ internal proof fn marked_field_has_no_default(schema: Schema, id: TypeId) {
   claim if schema.nodes[id] is :record(fields) and schema.marks.get(id) is some(:field(name)) {
     fields.get(name) is some(field) and field.default is none
   }
-
-  prove is_node_of(schema.description.definitions, schema.types, schema.nodes[id], schema.types[id])
-  prove is_mark_of(schema.marks.get(id), schema.types[id])
 }

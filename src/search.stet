@@ -123,7 +123,6 @@ fn visit_children(
     invariant extends(trail, old trail, depth) and is_no_deeper(trail, depth)
     invariant is_trail(comparison, trail) and are_pairs(comparison, trail)
     invariant has_inner_pairs(comparison, trail, none)
-    invariant if stays_diagonal { is_diagonal(trail) }
     invariant every earlier in links[..at] { trail.has(earlier.child) }
 
     if not trail.has(link.child) {
@@ -158,7 +157,6 @@ fn visit(
   var outer = pair
   while find_inner_pair(comparison, outer) is some(inner) and not trail.has(inner) {
     invariant trail.size > (old trail).size and trail.key_at(trail.size - 1) == outer
-    invariant is_trail(comparison, trail) and are_pairs(comparison, trail)
     invariant has_inner_pairs(comparison, trail, outer) and is_no_deeper(trail, depth)
     invariant extends(trail, old trail, depth) and is_within(trail, pair, depth)
     invariant if is_mirror(comparison) and is_diagonal(old trail) and pair.older == pair.newer {

@@ -67,7 +67,6 @@ pub proof fn reading_survives_marks(
     (:variant(old_cases), :variant(new_cases), :case(name, payload), :case(new_name, filled)) => {
       child = Pair { older: old_cases.payloads[name], newer: new_cases.payloads[new_name] }
       valid_value_has_sample(plain.older.nodes, plain.older.samples, child.older, payload)
-      prove share_a_case(old_cases, new_cases, marked.older.samples)
       reading_survives_marks(plain, marked, child, payload, filled)
     }
     else => {}
@@ -110,6 +109,4 @@ proof fn step_survives_marks(plain: Comparison, marked: Comparison, pair: Pair, 
     }
     else => {}
   }
-
-  prove marked.inner_pair(pair) is none
 }

@@ -115,8 +115,6 @@ pub proof fn only_defaults_and_circles_are_left(
     }
 
     prove every id in 0..nodes.size { ends(nodes, marks, id) } by {
-      prove is_node_of(definitions, types, nodes[id], types[id])
-      prove is_sound(definitions, types[id])
       ends_agree(definitions, types, nodes, marks, id, types[id])
     }
   }
@@ -137,7 +135,6 @@ proof fn numbered_type_is_sound(
   claim is_sound(definitions, type)
 
   ends_agree(definitions, types, nodes, marks, id, type)
-  prove is_mark_of(marks.get(id), types[id])
   match (type, nodes[id]) {
     (:list(item) | :wrapper_list(item), :list(item_id)) =>
       numbered_type_is_sound(definitions, types, nodes, marks, item_id, item)
@@ -199,9 +196,6 @@ pub proof fn mark_leads_as_written(
       inner_of(nodes, marks, id) is some(inner) and stands_for(definitions, types, inner, type)
     none => inner_of(nodes, marks, id) is none
   }
-
-  prove is_node_of(definitions, types, nodes[id], types[id])
-  prove is_mark_of(marks.get(id), types[id])
 }
 
 proof fn ends_agree(
@@ -237,7 +231,6 @@ proof fn counts_agree(
   decreases count
   claim ends_within(nodes, marks, id, count) == marks_end_within(definitions, type, count)
 
-  mark_leads_as_written(definitions, types, nodes, marks, id)
   if count > 0
       and behind_mark(types[id]) is some(next)
       and inner_of(nodes, marks, id) is some(inner) {

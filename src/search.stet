@@ -55,7 +55,11 @@ pub fn search(take comparison: Comparison) -> Verdict {
     match take outcome {
       :trouble(trouble) => return :breaking(example_of(comparison, trail, done, trouble))
       :step(found) => {
+        spec before = trail
         visit_children(comparison, edit trail, done, found)
+
+        // The prover finds this by itself, but only after a long search.
+        proof visit_adds_no_shortcut(before, trail, steps, done, found)
         steps[next] = found
       }
     }
@@ -179,6 +183,31 @@ spec fn extends(trail: Map<Pair, Arrival?>, before: Map<Pair, Arrival?>, depth: 
     })
     and (every at in before.size..trail.size { depth_of(trail.value_at(at)) == depth })
     and every pair, _ in before { trail.has(pair) }
+}
+
+proof fn visit_adds_no_shortcut(
+  before: Map<Pair, Arrival?>,
+  trail: Map<Pair, Arrival?>,
+  steps: Map<Pair, Step>,
+  parent: Size,
+  step: Step,
+) {
+  require parent < before.size, has_no_shortcuts(before, steps)
+  require is_no_deeper(before, depth_of(before.value_at(parent)) + 1)
+  require extends(trail, before, depth_of(before.value_at(parent)) + 1)
+  require every child: Pair {
+    if refers_to(step, child) { trail.has(child) }
+  }
+
+  claim has_no_shortcuts(trail, steps) and trail.has(before.key_at(parent))
+  claim every child: Pair {
+    if refers_to(step, child) {
+      is_within(trail, child, depth_of(trail[before.key_at(parent)]) + 1)
+    }
+  }
+
+  // A pair that was on the trail keeps its depth.
+  prove every pair, arrival in before { depth_of(trail[pair]) == depth_of(arrival) }
 }
 
 data Link { part: Part, child: Pair }

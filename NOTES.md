@@ -35,7 +35,7 @@ None.
   one either, the reason is the missing default.
 - An old type with no finite values isn't wrapped, so no wrap is listed for it (rule 8).
 - A wrap's new place is the wrapper's, and not that of the type inside it. It's listed before the
-  defaults beside it, and before what happens inside it.
+  defaults beside it.
 - An old schema's marks wrap nothing, but have to be well formed too.
 - A converted record has its fields in the new schema's order, unless the plan is an identity. So
   does one that wraps a value. A default keeps the order that it was written in.

@@ -1,7 +1,12 @@
 # Notes
 
 ## Open questions about the spec
-None.
+- Should a variant that has both a marked case and a catch-all wrap an old variant that shares no
+  case with it? Against `none | *some(low | high) | ?other`, the old `low | high` could be wrapped
+  in `some` or caught by `other`. It's caught, because that's the plan with the mark taken off, and
+  rule 8 says that a mark can't change a plan. So declaring a catch-all can turn a wrap, which lost
+  nothing, into catches, which are listed but discard data. Wrapping instead would need an exception
+  to rule 8.
 
 ## Rules that must always hold
 1. If I get a plan, it converts every valid old value, and what comes out is valid under the new
@@ -18,6 +23,9 @@ None.
    the same changes and the same converted values.
 9. Wrapping loses nothing: my old value is inside, exactly once, read by the usual rules.
 10. Every promise about plans, examples and ending covers schemas with marks too.
+11. A case that the new variant answers to is never caught. Trouble in its payload still breaks.
+12. No case is caught without being listed.
+13. Schemas with no catch-all get the same answers as before there were catch-alls.
 
 ## Other rules
 - Primitives are compared by type and not by value: `int32` to `int8` breaks even for data that
@@ -36,6 +44,13 @@ None.
 - An old type with no finite values isn't wrapped, so no wrap is listed for it (rule 8).
 - A wrap's new place is the wrapper's, and not that of the type inside it. It's listed before the
   defaults beside it.
-- An old schema's marks wrap nothing, but have to be well formed too.
+- An old schema's marks wrap nothing and its catch-alls catch nothing, but they have to be well
+  formed too.
+- A catch-all may have aliases, and may be the marked case. An old case that it answers to is read
+  as the empty record by the usual rules, so that's listed as a rename or as drops, and not a catch.
+- An old case with no finite values is never listed as caught. If an alias answers to it, it's still
+  listed as renamed, with or without a catch-all (rule 13).
+- An old case is listed as caught once for each new variant that catches it. A variant's catches and
+  renames come in the order of the old cases.
 - A converted record has its fields in the new schema's order, unless the plan is an identity. So
   does one that wraps a value. A default keeps the order that it was written in.

@@ -24,11 +24,14 @@ pub data Field {
   is_wrapper: Bool = false,
 }
 
+// `is_catch_all` declares the one case of a variant that an old case becomes when no new case
+// answers to it. The old payload is discarded, so this one has to be the empty record.
 pub data Case {
   name: Text,
   payload: Type = :record([]),
   aliases: List<Text> = [],
   is_wrapper: Bool = false,
+  is_catch_all: Bool = false,
 }
 
 pub data Definition { name: Text, type: Type }
@@ -46,6 +49,8 @@ pub type Fault =
   | two_marks(Text, Text)
   | marked_default
   | circular_marks
+  | two_catch_alls(Text, Text)
+  | catch_all_payload
 
 // `place` is written as in `Player.bag[]:potion`, and starts with `$` inside the root type.
 pub data MalformedSchema { place: Text, fault: Fault }
@@ -62,6 +67,8 @@ MalformedSchema is Shown {
       :two_marks(first, second) => "both {first} and {second} are marked as the wrapper"
       :marked_default => "a field that's marked as the wrapper can't have a default"
       :circular_marks => "its marks lead back to it, so it would wrap a value forever"
+      :two_catch_alls(first, second) => "both {first} and {second} are declared the catch-all"
+      :catch_all_payload => "a catch-all's payload has to be the empty record"
     }
 
     "{@place}: {fault}"

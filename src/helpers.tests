@@ -21,6 +21,10 @@ pub fn marked_field(name: Str, type: Type) -> Field { Field { name, type, is_wra
 
 pub fn marked_case(name: Str, payload: Type) -> Case { Case { name, payload, is_wrapper: true } }
 
+pub fn catch_all(name: Str, payload: Type = :record([])) -> Case {
+  Case { name, payload, is_catch_all: true }
+}
+
 pub fn optional(type: Type) -> Type { :variant([case("none"), marked_case("some", type)]) }
 
 pub fn define(name: Str, type: Type) -> Definition { Definition { name, type } }

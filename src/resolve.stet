@@ -1,5 +1,6 @@
 // Turns a description into a graph, by giving each type a number and resolving each name.
 
+import ./catch_alls { are_catch_alls_of, find_catch_all, is_catch_all_of }
 import ./description { Case, Definition, Field, MalformedSchema, Type }
 import ./faithful {
   are_case_aliases, are_field_nodes, are_payloads, are_same_aliases, is_faithful, is_node_of,
@@ -22,6 +23,7 @@ pub data Resolved {
   root: TypeId,
   nodes: List<Node>,
   marks: Map<TypeId, Mark>,
+  catch_alls: Map<TypeId, Text>,
   origins: List<Origin>,
   types: ProofOnly<List<Type>>,
 }
@@ -65,6 +67,7 @@ pub fn resolve(take root: Type, take definitions: List<Definition>) -> Resolved 
   // Nothing that was written is lost or misplaced.
   claim if succeeds { is_faithful(definitions, result.types, result.nodes) }
   claim if succeeds { are_marks_of(result.marks, result.types) }
+  claim if succeeds { are_catch_alls_of(result.catch_alls, result.types) }
   claim if succeeds { stands_for(definitions, result.types, result.root, root) }
   claim if succeeds { covers_definitions(definitions, result.types) }
 
@@ -72,7 +75,8 @@ pub fn resolve(take root: Type, take definitions: List<Definition>) -> Resolved 
   claim if is_well_formed(root, definitions) { succeeds and are_sound(definitions, result.types) }
   claim terminates
 
-  var numbering = number_definitions(definitions), nodes = List<Node>(), marks = Map<TypeId, Mark>()
+  var numbering = number_definitions(definitions), nodes = List<Node>()
+  var marks = Map<TypeId, Mark>(), catch_alls = Map<TypeId, Text>()
   root_id = numbering.id_of(root, Origin { parent: none, label: "$" })
   while numbering.waiting.pop_front() is some(type) {
     invariant root_id < numbering.origins.size == nodes.size + numbering.waiting.size
@@ -87,11 +91,17 @@ pub fn resolve(take root: Type, take definitions: List<Definition>) -> Resolved 
 
     invariant every id in 0..nodes.size { is_mark_of(marks.get(id), numbering.types[id]) }
     invariant every id, _ in marks { id < nodes.size }
+    invariant every id in 0..nodes.size { is_catch_all_of(catch_alls.get(id), numbering.types[id]) }
+    invariant every id, _ in catch_alls { id < nodes.size }
     decreases numbering.work_left()
 
     spec earlier: List<Type> = numbering.types
     prove identical(earlier[nodes.size], type)
     if find_mark(type, nodes.size, numbering.origins) is some(mark) { marks[nodes.size] = mark }
+    if find_catch_all(type, nodes.size, numbering.origins) is some(name) {
+      catch_alls[nodes.size] = name
+    }
+
     next = numbering.node_of(type, nodes.size)
     prove every id, node in nodes {
       is_node_of(old definitions, numbering.types, node, numbering.types[id])
@@ -102,7 +112,14 @@ pub fn resolve(take root: Type, take definitions: List<Definition>) -> Resolved 
     nodes.push(next)
   }
 
-  Resolved { root: root_id, nodes, marks, types: numbering.types, origins: take numbering.origins }
+  Resolved {
+    root: root_id,
+    nodes,
+    marks,
+    catch_alls,
+    types: numbering.types,
+    origins: take numbering.origins,
+  }
 }
 
 // A definition that's only another name, as in `Id = Count`, shares that type's number.

@@ -1,5 +1,6 @@
 // A schema that's known to be well formed.
 
+import ./catch_alls { are_catch_alls_of, catch_alls_are_empty, refuse_catch_all_payloads }
 import ./circles { are_ranks, rank_wrappers }
 import ./description { Definition, Description, MalformedSchema, Type }
 import ./faithful { is_faithful, is_node_of, stands_for }
@@ -17,6 +18,7 @@ pub type Schema {
   internal readonly root: TypeId,
   internal readonly nodes: List<Node>,
   internal readonly marks: Map<TypeId, Mark>,
+  internal readonly catch_alls: Map<TypeId, Text>,
   internal readonly samples: List<Sample?>,
   origins: List<Origin>,
   // What the user wrote, and the part of it that each node was made from.
@@ -27,6 +29,7 @@ pub type Schema {
 }
   claim is_faithful(@description.definitions, @types, @nodes)
   claim are_marks_of(@marks, @types) and are_ranks(@nodes, @marks, @ranks)
+  claim are_catch_alls_of(@catch_alls, @types) and catch_alls_are_empty(@nodes, @catch_alls)
   claim stands_for(@description.definitions, @types, @root, @description.root)
   claim parents_come_first(@origins)
   claim are_samples(@nodes, @samples)
@@ -62,12 +65,14 @@ pub fn Schema.new(take root: Type, take definitions: List<Definition> = []) -> S
     resolved.marks,
   )
   refuse_invalid_defaults(resolved.nodes, resolved.origins)
+  refuse_catch_all_payloads(resolved.nodes, resolved.catch_alls, resolved.origins)
   ranks = rank_wrappers(resolved.nodes, resolved.marks, resolved.origins)
   samples = find_samples(resolved.nodes)
   Schema {
     root: resolved.root,
     nodes: resolved.nodes,
     marks: resolved.marks,
+    catch_alls: resolved.catch_alls,
     samples,
     origins: resolved.origins,
     description,

@@ -1,7 +1,8 @@
 // Which descriptions are well formed, and a proof that their graphs show it. Nothing here runs.
 
+import ./catch_alls { has_one_catch_all_at_most }
 import ./circles { ends, ends_within, has_no_circles, inner_of }
-import ./description { Definition, Field, Type }
+import ./description { Case, Definition, Field, Type }
 import ./faithful { is_faithful, is_node_of, stands_for }
 import ./graph { Node, TypeId, is_valid }
 import ./marks { Mark, are_marks_of, is_mark_of, is_well_marked }
@@ -20,7 +21,7 @@ pub spec fn are_well_formed(definitions: [Definition]) -> Bool {
 }
 
 // In all that's written inside this type, each name leads to a type, no two members answer to one
-// name, each default is valid, and the marks are in order.
+// name, each default is valid, and the marks and catch-alls are in order.
 pub spec fn is_sound(definitions: [Definition], type: Type) -> Bool {
   is_well_marked(type) and marks_end(definitions, type) and match type {
     :primitive(_) => true
@@ -30,13 +31,22 @@ pub spec fn is_sound(definitions: [Definition], type: Type) -> Bool {
       is_sound(definitions, field.type) and default_fits(definitions, field)
     }
     :variant(cases) => are_apart(case_members(cases))
-      and every case in cases { is_sound(definitions, case.payload) }
+      and has_one_catch_all_at_most(type)
+      and every case in cases {
+        is_sound(definitions, case.payload) and payload_fits(definitions, case)
+      }
   }
 }
 
 spec fn default_fits(definitions: [Definition], field: Field) -> Bool {
   default = field.default else return true
   is_value_of(definitions, field.type, default)
+}
+
+// A catch-all carries nothing.
+spec fn payload_fits(definitions: [Definition], case: Case) -> Bool {
+  if not case.is_catch_all { return true }
+  shape_of(definitions, case.payload) is some(:record(fields)) and fields.is_empty()
 }
 
 // Following marks and names from this type comes to one without a mark. A description only has so

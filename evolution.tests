@@ -62,6 +62,20 @@ test "the README's optional field is a wrap in the plan's steps" {
     and plan.steps[step.inner] == :keep
 }
 
+test "the README's catch-all is a step with no payload, and its own kind of change" {
+  card = Case { name: "card", payload: text }
+  older = Schema.new(:variant([card, Case { name: "cheque", payload: :primitive(:int32) }]))
+  newer = Schema.new(:variant([card, Case { name: "other", is_catch_all: true }]))
+  :compatible(plan) = check(older, newer) else panic("expected a plan")
+  expect plan.convert(Value.case_of("cheque", :int(12))) == Value.case_of("other")
+  expect plan.changes()
+    == [Change { old_place: "$", new_place: "$", action: :catch_case("cheque", "other") }]
+  expect plan.steps[plan.root()] is :variant(cases)
+    and cases["cheque"] == CaseStep { new_name: "other", payload: none }
+    and cases["card"].payload is some(pair)
+    and plan.steps[pair] == :keep
+}
+
 fn with_endless(root: Type) -> Schema { Schema.new(root, [endless()]) }
 
 test "a type with no finite values raises no false alarm" {

@@ -1,5 +1,8 @@
-import ./description { Field }
-import ./helpers { case, catch_all, define, endless, field, int32, refusal, text }
+import ./description { Case, Field }
+import ./graph { InvalidValue }
+import ./helpers {
+  case, catch_all, define, endless, field, int32, plan_for, refusal, text, upgrade,
+}
 import ./schema { Schema }
 import ./value { Value }
 
@@ -30,8 +33,9 @@ test "a catch-all's payload can only be the empty record" {
 
 test "a catch-all's payload may be named" {
   variant: Type = :variant([case("a"), catch_all("other", :named(each("Unit", "Nothing")))])
-  expect refusal(variant, [define("Nothing", :named("Unit")), define("Unit", :record([]))])
-    == "accepted"
+  newer = Schema.new(variant, [define("Nothing", :named("Unit")), define("Unit", :record([]))])
+  expect upgrade(variant_of([case("a"), case("b")]), newer, Value.case_of("b"))
+    == ["other", "$: catch case b as other"]
 }
 
 test "a catch-all doesn't change which values are valid" {
@@ -39,4 +43,91 @@ test "a catch-all doesn't change which values are valid" {
   schema.validate(Value.case_of("other"))
   expect schema.validate(Value.case_of("b")) fails _
   expect schema.validate(Value.case_of("other", :int(1))) fails _
+}
+
+fn variant_of(cases: [Case]) -> Schema { Schema.new(:variant(cases), [endless()]) }
+
+test "each case that the new variant lacks is caught, and listed" {
+  older = variant_of([case("card", text), case("cheque", int32), case("cash")])
+  newer = variant_of([case("card", text), catch_all("other")])
+  changes: List<Text> = ["$: catch case cheque as other", "$: catch case cash as other"]
+  expect upgrade(older, newer, Value.case_of("card", :text("x"))) == [`card("x")`] + changes
+  expect upgrade(older, newer, Value.case_of("cheque", :int(12))) == ["other"] + changes
+  expect upgrade(older, newer, Value.case_of("cash")) == ["other"] + changes
+
+  expect upgrade(older, variant_of([case("card", text), case("other")]), Value.case_of("cash"))
+    == ["cheque(0) breaks at $: the new type has no case for cheque"]
+}
+
+test "trouble in a case that the new variant answers to still breaks" {
+  older = variant_of([case("card", :primitive(:int64)), case("cash")])
+  card = each(case("card", int32), case("plastic", int32, ["card"]))
+  expect upgrade(older, variant_of([card, catch_all("other")]), Value.case_of("cash"))
+    == ["card(-9223372036854775808) breaks at $:card: int64 can't be read as int32"]
+}
+
+test "a case that an alias answers to is renamed, and not caught" {
+  older = variant_of([case("cheque", int32), case("cash")])
+  newer = variant_of([case("draft", int32, ["cheque"]), catch_all("other")])
+  changes: List<Text> = ["$: rename case cheque to draft", "$: catch case cash as other"]
+  expect upgrade(older, newer, Value.case_of("cheque", :int(12))) == ["draft(12)"] + changes
+  expect upgrade(older, newer, Value.case_of("cash")) == ["other"] + changes
+}
+
+fn bag_of(item: Case) -> Schema {
+  Schema.new(:record([field("bag", :list(:variant([case("sword"), item])))]))
+}
+
+fn bag_with_scroll(spell: Value) -> Value {
+  scroll = Value.case_of("scroll", Value.record_of([("spell", spell)]))
+  Value.record_of([("bag", Value.list_of([scroll, Value.case_of("sword")]))])
+}
+
+test "a discarded payload has to be valid, but nothing in it is listed" {
+  older = bag_of(case("scroll", :record([field("spell", text)])))
+  newer = bag_of(catch_all("junk"))
+  expect upgrade(older, newer, bag_with_scroll(:text("x")))
+    == [`{bag: [junk, sword]}`, "$.bag[]: catch case scroll as junk"]
+
+  expect plan_for(older, newer).convert(bag_with_scroll(:int(5))) fails InvalidValue {
+    path: [:field("bag"), :item(0), :case("scroll"), :field("spell")],
+    flaw: :expected("text"),
+  }
+}
+
+test "a case with no finite values isn't caught" {
+  older = variant_of([case("a"), case("b", :named("Endless"))])
+  expect plan_for(older, variant_of([case("a"), catch_all("other")])).is_identity
+}
+
+test "in every other way a catch-all is an ordinary case" {
+  a = Value.case_of("a")
+  newer = variant_of([case("a"), Case { ..catch_all("other"), aliases: ["misc"] }])
+  expect upgrade(variant_of([case("a"), case("other", int32)]), newer, a)
+    == ["other(0) breaks at $:other: int32 can't be read as record"]
+  expect upgrade(variant_of([case("a"), case("misc", int32)]), newer, a)
+    == ["misc(0) breaks at $:misc: int32 can't be read as record"]
+  expect upgrade(variant_of([case("a"), case("misc", :record([field("why", text)]))]), newer, a)
+    == ["a", "$: rename case misc to other", "$:misc -> $:other: drop field why"]
+
+  expect upgrade(Schema.new(int32), newer, a) == ["0 breaks at $: int32 can't be read as variant"]
+  expect upgrade(newer, newer, Value.case_of("other")) == ["other"]
+}
+
+test "an old schema's catch-all catches nothing" {
+  older = variant_of([case("a"), case("b"), catch_all("other")])
+  expect upgrade(older, variant_of([case("a"), case("other")]), Value.case_of("a"))
+    == ["b breaks at $: the new type has no case for b"]
+}
+
+test "a catch is listed once for each pair of variants, with both places" {
+  kind = define("Kind", :variant([case("a"), case("b", :named("Kind"))]))
+  fields: List<Field> = [field("x", :named("Kind")), field("y", :named("Kind"))]
+  older = Schema.new(:record(fields + [field("z", :named("Kind"))]), [kind])
+  newer = Schema.new(:record(fields + [field("z", :variant([case("a"), catch_all("rest")]))]), [
+    define("Kind", :variant([case("a"), catch_all("other")])),
+  ])
+
+  expect plan_for(older, newer).changes().map(change => "{change}")
+    == ["Kind: catch case b as other", "Kind -> $.z: catch case b as rest"]
 }

@@ -4,16 +4,18 @@ import ./marks { Mark }
 import ./plan { Plan }
 import ./primitive { Primitive }
 import ./rules { Pair }
-import ./step { FieldStep, Step }
+import ./step { CaseStep, FieldStep, Step }
 import ./value { Value }
 
-// Each rename has the old name and then the new.
+// Each rename has the old name and then the new, and a catch has the old case and then the
+// catch-all.
 pub type Action =
   | widen(Primitive, Primitive)
   | rename_field(Text, Text)
   | add_field(Text, Value)
   | drop_field(Text)
   | rename_case(Text, Text)
+  | catch_case(Text, Text)
   | wrap(Mark)
 
 // The places say where the two types were written in their schemas, as in `Player.bag[]:potion`.
@@ -28,6 +30,7 @@ Change is Shown {
       :add_field(name, default) => "add field {name} = {default.abbreviated(100)}"
       :drop_field(name) => "drop field {name}"
       :rename_case(older, newer) => "rename case {older} to {newer}"
+      :catch_case(older, catch_all) => "catch case {older} as {catch_all}"
       :wrap(:list) => "wrap in a list"
       :wrap(:field(name)) => "wrap in field {name}"
       :wrap(:case(name)) => "wrap in case {name}"
@@ -46,8 +49,12 @@ spec fn does(step: Step, action: Action) -> Bool {
     (:record(record), :add_field(name, default)) =>
       record.fields.get(name) is some(:fill(value)) and identical(value, default)
     (:record(record), :drop_field(name)) => record.dropped.has(name)
-    (:variant(cases), :rename_case(older, newer)) =>
-      older != newer and cases.get(older) is some(case) and case.new_name == newer
+    (:variant(cases), :rename_case(older, newer)) => older != newer
+      and cases.get(older) is some(case)
+      and case.new_name == newer
+      and case.payload is not none
+    (:variant(cases), :catch_case(older, catch_all)) =>
+      cases.get(older) is some(case) and case.new_name == catch_all and case.payload is none
     (:wrap(wrap), :wrap(mark)) => mark == wrap.mark
     (:wrap(wrap), :add_field(name, default)) =>
       wrap.defaults.get(name) is some(some(value)) and identical(value, default)
@@ -124,9 +131,7 @@ fn actions_of(step: Step) -> List<Action> {
     :widen(narrow, wide) => [:widen(narrow, wide)]
     :record(record) => record.fields.filter_map((name, field) => field_action(name, field))
       + record.dropped.map(name => Action.drop_field(name))
-    :variant(cases) => cases.filter_map((name, case) => {
-      if case.new_name == name { none } else { Action.rename_case(name, case.new_name) }
-    })
+    :variant(cases) => cases.filter_map((name, case) => case_action(name, case))
     :wrap(wrap) => [Action.wrap(wrap.mark)]
       + wrap.defaults.filter_map((name, default) => Action.add_field(name, try default))
   }
@@ -137,4 +142,9 @@ fn field_action(name: Text, field: FieldStep) -> Action? {
     :convert(source, _) => if source == name { none } else { :rename_field(source, name) }
     :fill(default) => :add_field(name, default)
   }
+}
+
+fn case_action(name: Text, case: CaseStep) -> Action? {
+  if case.payload is none { return :catch_case(name, case.new_name) }
+  if case.new_name == name { none } else { :rename_case(name, case.new_name) }
 }

@@ -69,7 +69,7 @@ fn next_source(step: Step, value: Value, at: Size) -> Source? {
       :fill(default) => :default(default)
     }
     (:variant(cases), :case(name, payload)) if at == 0 =>
-      :job(Job { pair: cases[name].payload, value: payload.value })
+      :job(Job { pair: try cases[name].payload, value: payload.value })
     else => none
   }
 }
@@ -103,7 +103,10 @@ fn assemble(
 
       :record(Frozen.of(entries))
     }
-    (:variant(cases), :case(name, _)) => Value.case_of(cases[name].new_name, outputs[0])
+    (:variant(cases), :case(name, _)) => match cases[name].payload {
+      some(_) => Value.case_of(cases[name].new_name, outputs[0])
+      none => Value.case_of(cases[name].new_name)
+    }
     else => value
   }
 }
@@ -149,7 +152,7 @@ spec fn part_count(step: Step, value: Value) -> Int {
   match (step, value) {
     (:list(_), :list(items)) => items.size
     (:record(record), :record(_)) => record.fields.size
-    (:variant(_), :case(_, _)) => 1
+    (:variant(cases), :case(name, _)) if cases.get(name)?.payload is not none => 1
     else => 0
   }
 }
@@ -163,7 +166,7 @@ spec fn source_at(step: Step, value: Value, at: Int) -> Source? {
       :fill(default) => :default(default)
     }
     (:variant(cases), :case(name, payload)) =>
-      :job(Job { pair: (try cases.get(name)).payload, value: payload })
+      :job(Job { pair: try (try cases.get(name)).payload, value: payload })
     else => none
   }
 }

@@ -6,6 +6,7 @@ import ./primitive { Widenings }
 import ./rules { Comparison }
 import ./schema { Schema }
 import ./search { search }
+import ./value { Value }
 
 pub const int8: Type = :primitive(:int8)
 pub const int32: Type = :primitive(:int32)
@@ -49,5 +50,21 @@ pub fn plan_for(older: Schema, newer: Schema) -> Plan {
   match search(Comparison { older, newer, widenings: Widenings.all_lossless() }) {
     :compatible(plan) => plan
     :breaking(example) => panic("expected a plan, but {example}")
+  }
+}
+
+// What the value becomes and then each change, or else the example.
+pub fn upgrade(
+  older: Schema,
+  newer: Schema,
+  value: Value,
+  widenings: Widenings = Widenings.nothing(),
+) -> List<Text> {
+  match search(Comparison { older, newer, widenings }) {
+    :compatible(plan) => {
+      expect plan.is_identity == plan.changes().is_empty()
+      ["{plan.convert(value)}"] + plan.changes().map(change => "{change}")
+    }
+    :breaking(example) => ["{example}"]
   }
 }

@@ -14,7 +14,7 @@ pub fn changes_nothing(step: Step) -> Bool {
     :widen(_, _) | :wrap(_) => false
     :record(record) => record.dropped.is_empty()
       and record.fields.all((name, field) => field is :convert(source, _) and source == name)
-    :variant(cases) => cases.all((name, case) => case.new_name == name)
+    :variant(cases) => cases.all((name, case) => case.new_name == name and case.payload is not none)
   }
 }
 
@@ -59,8 +59,10 @@ pub proof fn reads_as_itself(
     }
     (:variant(old_cases), :variant(cases), :case(name, payload)) => {
       valid_value_has_sample(older.nodes, older.samples, old_cases.payloads[name], payload)
-      prove refers_to(steps[pair], cases[name].payload)
-      reads_as_itself(comparison, steps, cases[name].payload, payload)
+      if cases[name].payload is some(child) {
+        prove refers_to(steps[pair], child)
+        reads_as_itself(comparison, steps, child, payload)
+      }
     }
     else => {}
   }

@@ -81,8 +81,12 @@ spec fn is_read_as(
     ) => any source in old_cases {
       source.name == name and any target in new_cases {
         target.name == new_name
-          and answers_to(target.name, target.aliases, name)
-          and is_read_as(comparison, source.payload, target.payload, payload, filled)
+          and if has_no_target(name, new_cases) {
+            target.is_catch_all and filled.value is :record(entries) and entries.is_empty()
+          } else {
+            answers_to(target.name, target.aliases, name)
+              and is_read_as(comparison, source.payload, target.payload, payload, filled)
+          }
       }
     }
     else => false
@@ -98,8 +102,7 @@ spec fn have_nothing_in_common(old_definitions: [Definition], older: Type, newer
       has_no_source(field, old_fields)
     }
     (:variant(old_cases), :variant(new_cases)) => every source in old_cases {
-      has_no_values(old_definitions, source.payload)
-        or every target in new_cases { not answers_to(target.name, target.aliases, source.name) }
+      has_no_values(old_definitions, source.payload) or has_no_target(source.name, new_cases)
     }
     else => true
   }
@@ -143,6 +146,10 @@ spec fn answers_to(name: Text, aliases: [Text], old_name: Text) -> Bool {
 
 spec fn has_no_source(field: Field, old_fields: [Field]) -> Bool {
   every source in old_fields { not answers_to(field.name, field.aliases, source.name) }
+}
+
+spec fn has_no_target(name: Text, new_cases: [Case]) -> Bool {
+  every target in new_cases { not answers_to(target.name, target.aliases, name) }
 }
 
 spec fn is_only_source(name: Text, field: Field, old_fields: [Field]) -> Bool {

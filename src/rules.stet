@@ -140,10 +140,15 @@ pub spec fn Comparison.reads_as(self, pair: Pair, value: Value, output: Value) -
       }
     (:variant(old_cases), :variant(new_cases)) => value is :case(name, payload)
       and output is :case(new_name, new_payload)
-      and target_of(name, new_cases) == new_name
       and old_cases.payloads.get(name) is some(older)
-      and new_cases.payloads.get(new_name) is some(newer)
-      and @reads_as(Pair { older, newer }, payload, new_payload)
+      and match target_of(name, new_cases) {
+        some(target) => target == new_name
+          and new_cases.payloads.get(new_name) is some(newer)
+          and @reads_as(Pair { older, newer }, payload, new_payload)
+        none => @newer.catch_alls.get(pair.newer) == new_name
+          and new_payload.value is :record(entries)
+          and entries.is_empty()
+      }
     else => false
   }
 }

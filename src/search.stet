@@ -235,6 +235,7 @@ fn links_of(step: Step, comparison: ProofOnly<Comparison>, pair: ProofOnly<Pair>
       :convert(source, child) = field else return none
       Link { part: :field(source), child }
     })
-    :variant(cases) => cases.map((name, case) => Link { part: :case(name), child: case.payload })
+    :variant(cases) =>
+      cases.filter_map((name, case) => Link { part: :case(name), child: try case.payload })
   }
 }

@@ -23,7 +23,10 @@ pub type Step =
 // `fields` is by new name, and `dropped` has the old fields that none of them reads.
 pub data RecordStep { fields: Map<Text, FieldStep>, dropped: List<Text> }
 pub type FieldStep = convert(Text, Pair) | fill(Value)
-pub data CaseStep { new_name: Text, payload: Pair }
+
+// `payload` is none if the case is caught: `new_name` is the catch-all, and the old payload is
+// discarded.
+pub data CaseStep { new_name: Text, payload: Pair? }
 
 // Why a value can't be read.
 pub type Reason =
@@ -69,7 +72,7 @@ pub spec fn is_step(comparison: Comparison, pair: Pair, step: Step) -> Bool {
       old_fields, new_fields, record.fields,
     ) and are_dropped(old_fields, record.fields, record.dropped)
     (:variant(old_cases), :variant(new_cases), :variant(cases)) => (every name, case in cases {
-      is_case_step(old_cases, new_cases, name, case)
+      is_case_step(comparison, pair, old_cases, new_cases, name, case)
     })
       and every name, payload in old_cases.payloads {
         cases.has(name) or comparison.older.samples[payload] is none
@@ -117,10 +120,23 @@ pub spec fn are_dropped(
     and every name, _ in old_fields { dropped.has(name) or reads_field(steps, name) }
 }
 
-pub spec fn is_case_step(old_cases: Cases, new_cases: Cases, name: Text, step: CaseStep) -> Bool {
-  target_of(name, new_cases) == step.new_name
-    and old_cases.payloads.get(name) == step.payload.older
-    and new_cases.payloads.get(step.new_name) == step.payload.newer
+pub spec fn is_case_step(
+  comparison: Comparison,
+  pair: Pair,
+  old_cases: Cases,
+  new_cases: Cases,
+  name: Text,
+  step: CaseStep,
+) -> Bool {
+  older = old_cases.payloads.get(name) else return false
+  match step.payload {
+    some(payload) => target_of(name, new_cases) == step.new_name
+      and payload.older == older
+      and new_cases.payloads.get(step.new_name) == payload.newer
+    none => target_of(name, new_cases) is none
+      and comparison.newer.catch_alls.get(pair.newer) == step.new_name
+      and comparison.older.samples.get(older) is some(some(_))
+  }
 }
 
 // The reason is true of this value, at this pair of types.
@@ -152,8 +168,10 @@ pub spec fn is_trouble(comparison: Comparison, pair: Pair, value: Value, reason:
     ) is some(field)
       and sources == sources_of(name, field, old_fields)
       and sources.size > 1
-    (:variant(_), :variant(new_cases), :removed_case(name)) =>
-      value is :case(held, _) and held == name and target_of(name, new_cases) is none
+    (:variant(_), :variant(new_cases), :removed_case(name)) => value is :case(held, _)
+      and held == name
+      and target_of(name, new_cases) is none
+      and not comparison.newer.catch_alls.has(pair.newer)
     (_, _, :different_types(old_kind, new_kind)) => old_kind == older.kind()
       and new_kind == newer.kind()
       and match (older, newer) {
@@ -190,7 +208,7 @@ pub fn compare(comparison: Comparison, pair: Pair) -> Outcome {
     (:primitive(source), :primitive(target)) => compare_primitives(comparison, source, target)
     (:list(older), :list(newer)) => :step(:list(Pair { older, newer }))
     (:record(older), :record(newer)) => compare_records(older, newer, sample.value)
-    (:variant(older), :variant(newer)) => compare_variants(comparison, older, newer)
+    (:variant(older), :variant(newer)) => compare_variants(comparison, pair, older, newer)
     else => {
       reason: Reason = :different_types(old_node.kind(), new_node.kind())
       :trouble(Trouble { value: sample.value, reason })
@@ -286,10 +304,18 @@ fn find_dropped(old_fields: Map<Text, FieldNode>, steps: Map<Text, FieldStep>) -
   dropped
 }
 
-fn compare_variants(comparison: Comparison, old_cases: Cases, new_cases: Cases) -> Outcome {
+fn compare_variants(
+  comparison: Comparison,
+  pair: Pair,
+  old_cases: Cases,
+  new_cases: Cases,
+) -> Outcome {
   var cases = Map<Text, CaseStep>()
   for name, older in old_cases.payloads {
-    invariant every done, step in cases { is_case_step(old_cases, new_cases, done, step) }
+    invariant every done, step in cases {
+      is_case_step(comparison, pair, old_cases, new_cases, done, step)
+    }
+
     invariant every done, payload in old_cases.payloads {
       _rest.has(done) or cases.has(done) or comparison.older.samples[payload] is none
     }
@@ -303,8 +329,12 @@ fn compare_variants(comparison: Comparison, old_cases: Cases, new_cases: Cases) 
     if new_cases.payloads.get(new_name) is some(newer) {
       cases[name] = CaseStep { new_name, payload: Pair { older, newer } }
     } else if comparison.older.samples[older] is some(sample) {
-      value = Value.case_of(name, sample.value)
-      return :trouble(Trouble { value, reason: :removed_case(name) })
+      catch_all = comparison.newer.catch_alls.get(pair.newer) else {
+        value = Value.case_of(name, sample.value)
+        return :trouble(Trouble { value, reason: :removed_case(name) })
+      }
+
+      cases[name] = CaseStep { new_name: catch_all, payload: none }
     }
   }
 

@@ -1,24 +1,7 @@
 import ./description { Definition, Field, Type }
-import ./helpers { case, define, field, int32, marked_case, marked_field, optional, text }
+import ./helpers { case, define, field, int32, marked_case, marked_field, optional, text, upgrade }
 import ./primitive { Widenings }
 import ./schema { Schema }
-import ./search { search }
-
-// What the value becomes and then each change, or else the example.
-fn upgrade(
-  older: Schema,
-  newer: Schema,
-  value: Value,
-  widenings: Widenings = Widenings.nothing(),
-) -> List<Text> {
-  match search(Comparison { older, newer, widenings }) {
-    :compatible(plan) => {
-      expect plan.is_identity == plan.changes().is_empty()
-      ["{plan.convert(value)}"] + plan.changes().map(change => "{change}")
-    }
-    :breaking(example) => ["{example}"]
-  }
-}
 
 fn record_with(name: Str, type: Type) -> Schema { Schema.new(:record([field(name, type)])) }
 

@@ -1,7 +1,8 @@
 import ./description { Case, Field }
 import ./graph { InvalidValue }
 import ./helpers {
-  case, catch_all, define, endless, field, int32, plan_for, refusal, text, upgrade,
+  case, catch_all, define, endless, field, int32, marked_case, optional, plan_for, refusal, text,
+  upgrade,
 }
 import ./schema { Schema }
 import ./value { Value }
@@ -130,4 +131,32 @@ test "a catch is listed once for each pair of variants, with both places" {
 
   expect plan_for(older, newer).changes().map(change => "{change}")
     == ["Kind: catch case b as other", "Kind -> $.z: catch case b as rest"]
+}
+
+test "a mark beside a catch-all doesn't change the plan, even if no case is shared" {
+  level: Type = :variant([case("low"), case("high")])
+  holder = Case { name: "some", payload: level, is_wrapper: each(false, true) }
+  expect upgrade(Schema.new(level), variant_of([holder, catch_all("other")]), Value.case_of("high"))
+    == ["other", "$: catch case low as other", "$: catch case high as other"]
+}
+
+test "a variant with a catch-all still wraps a type of another kind" {
+  expect upgrade(
+    Schema.new(int32),
+    variant_of([marked_case("some", int32), catch_all("other")]),
+    :int(5),
+  ) == ["some(5)", "$: wrap in case some"]
+
+  both = Case { ..catch_all("other"), is_wrapper: true }
+  expect upgrade(
+    Schema.new(:record([field("a", int32)])),
+    variant_of([both]),
+    Value.record_of([("a", :int(5))]),
+  ) == ["other", "$: wrap in case other", "$ -> $:other: drop field a"]
+}
+
+test "a case may be caught inside a wrapper" {
+  newer = Schema.new(optional(:variant([case("a"), catch_all("other")])))
+  expect upgrade(variant_of([case("a"), case("b", int32)]), newer, Value.case_of("b", :int(5)))
+    == ["some(other)", "$: wrap in case some", "$ -> $:some: catch case b as other"]
 }

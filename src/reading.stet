@@ -93,7 +93,8 @@ spec fn is_read_as(
   }
 }
 
-// The two types are of different kinds, or no new member answers to an old one that counts.
+// The two types are of different kinds, or no new member answers to an old one that counts. A
+// catch-all can take any old case, so a variant with one has something in common with every other.
 spec fn have_nothing_in_common(old_definitions: [Definition], older: Type, newer: Type) -> Bool {
   match (older, newer) {
     (:primitive(_), :primitive(_)) => false
@@ -101,11 +102,16 @@ spec fn have_nothing_in_common(old_definitions: [Definition], older: Type, newer
     (:record(old_fields), :record(new_fields)) => every field in new_fields {
       has_no_source(field, old_fields)
     }
-    (:variant(old_cases), :variant(new_cases)) => every source in old_cases {
-      has_no_values(old_definitions, source.payload) or has_no_target(source.name, new_cases)
-    }
+    (:variant(old_cases), :variant(new_cases)) => not has_catch_all(new_cases)
+      and every source in old_cases {
+        has_no_values(old_definitions, source.payload) or has_no_target(source.name, new_cases)
+      }
     else => true
   }
+}
+
+spec fn has_catch_all(cases: [Case]) -> Bool {
+  any case in cases { case.is_catch_all }
 }
 
 spec fn has_no_values(definitions: [Definition], type: Type) -> Bool {

@@ -61,7 +61,8 @@ pub spec fn Comparison.inner_pair(self, pair: Pair) -> Pair? {
   have_anything_in_common = match (@older.nodes[pair.older], @newer.nodes[pair.newer]) {
     (:list(_), :list(_)) => true
     (:record(older), :record(newer)) => share_a_field(older, newer)
-    (:variant(older), :variant(newer)) => share_a_case(older, newer, @older.samples)
+    (:variant(older), :variant(newer)) =>
+      @newer.catch_alls.has(pair.newer) or share_a_case(older, newer, @older.samples)
     else => false
   }
 

@@ -42,7 +42,9 @@ pub fn find_inner_pair(comparison: Comparison, pair: Pair) -> Pair? {
   is_read_directly = match (comparison.older.nodes[pair.older], new_node) {
     (:list(_), :list(_)) => true
     (:record(older), :record(newer)) => has_shared_field(older, newer)
-    (:variant(older), :variant(newer)) => has_shared_case(older, newer, comparison.older.samples)
+    // A catch-all gives a plan with the mark taken off, and a mark mustn't change a plan.
+    (:variant(older), :variant(newer)) => comparison.newer.catch_alls.has(pair.newer)
+      or has_shared_case(older, newer, comparison.older.samples)
     else => false
   }
 

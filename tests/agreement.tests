@@ -151,7 +151,9 @@ fn compare_with_model(older: Description, newer: Description) -> Ending {
         expect "{output}" == "{if plan.is_identity { value } else { expected }}"
       }
 
-      expect plan.is_identity == plan.changes().is_empty()
+      actions = plan.changes().map(change => change.action)
+      expect plan.is_identity == actions.is_empty()
+      expect reader.catches.all(caught => actions.has(caught))
       if values.is_empty() {
         :no_values
       } else if plan.is_identity {
@@ -336,4 +338,102 @@ test "taking the wrappers off again gives back the old value" (seed: u64) {
   plan = plan_between(older, newer) else panic("adding wrappers broke the schema")
   expect plan.changes().all(change => change.action is :wrap(_))
   for value in older.values(older.root, 7) { expect unwrapped(plan.convert(value)) == value }
+}
+
+// Retires some cases, and gives most variants a catch-all. Its name often clashes with an old
+// case's, and now and then it's malformed.
+fn with_catch_alls(edit rng: Rng, type: Type) -> Type {
+  match type {
+    :primitive(_) | :named(_) => type
+    :list(item) => :list(with_catch_alls(edit rng, item))
+    :wrapper_list(item) => :wrapper_list(with_catch_alls(edit rng, item))
+    :record(fields) =>
+      :record(fields.map(field => Field { ..field, type: with_catch_alls(edit rng, field.type) }))
+    :variant(cases) => {
+      var revision = cases.filter(_ => rng.below(4) > 0).map(case => {
+        Case {
+          ..case,
+          payload: with_catch_alls(edit rng, case.payload),
+          is_catch_all: rng.below(100) == 0,
+        }
+      })
+
+      if rng.below(5) > 0 {
+        name = pick(edit rng, ["a", "y", "z", "z"])
+        payload: Type = if rng.below(30) == 0 { random_type(edit rng, 1) } else { :record([]) }
+        aliases = member_names[1..2].filter(_ => rng.below(20) == 0)
+        catch_all = Case {
+          name,
+          payload,
+          aliases,
+          is_wrapper: rng.below(30) == 0,
+          is_catch_all: true,
+        }
+
+        revision.retain(case => case.name != name)
+        revision.insert(rng.below(revision.size + 1), catch_all)
+      }
+
+      :variant(revision)
+    }
+  }
+}
+
+fn catching_revision(seed: u64) -> (Description, Description) {
+  (older, base) = if seed % 2 == 0 { random_revision(seed) } else { marked_revision(seed) }
+  var rng = random.new(~seed)
+  (older, with_each_type(base, type => with_catch_alls(edit rng, type)))
+}
+
+test "the package agrees with the model on schemas with catch-alls" (seed: u64) {
+  (older, newer) = catching_revision(seed)
+  _ = compare_with_model(older, newer)
+  _ = compare_with_model(newer, older)
+  expect compare_with_model(newer, newer) is :malformed | :no_values | :identity
+}
+
+test "marks only turn breaks into plans, even beside catch-alls" (seed: u64) {
+  (older, newer) = catching_revision(seed)
+  _ = compare_with_unmarked(older, newer)
+}
+
+fn catches(plan: Plan) -> Bool {
+  plan.changes().any(change => change.action is :catch_case(_, _))
+}
+
+// Makes each catch-all an ordinary case.
+fn undeclared(type: Type) -> Type {
+  match type {
+    :primitive(_) | :named(_) => type
+    :list(item) => :list(undeclared(item))
+    :wrapper_list(item) => :wrapper_list(undeclared(item))
+    :record(fields) => :record(fields.map(field => Field { ..field, type: undeclared(field.type) }))
+    :variant(cases) => :variant(cases.map(case => {
+      Case { ..case, payload: undeclared(case.payload), is_catch_all: false }
+    }))
+  }
+}
+
+test "a plan that lists no catch does just what it would with no catch-alls" (seed: u64) {
+  (older, newer) = catching_revision(seed)
+  plan = plan_between(older, newer) else return
+  if catches(plan) { return }
+  plain = plan_between(older, with_each_type(newer, undeclared)) else panic("a catch isn't listed")
+  expect plan.steps == plain.steps and plan.changes() == plain.changes()
+}
+
+test "the random schemas with catch-alls reach every ending often, and often catch" {
+  var endings = List<Ending>(), catching = 0, also_wrapping = 0
+  for seed in 0..3000 {
+    (older, newer) = catching_revision(u64(seed))
+    endings.push(compare_with_model(older, newer))
+    _ = compare_with_unmarked(older, newer)
+    if plan_between(older, newer) is some(plan) and catches(plan) {
+      catching += 1
+      if wraps(plan) { also_wrapping += 1 }
+    }
+  }
+
+  for ending in Ending.all { expect endings.count(reached => reached == ending) >= 100 }
+  expect catching >= 100 and also_wrapping >= 10
 }

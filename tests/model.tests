@@ -1,7 +1,7 @@
 // A slow and plain version of the rules, written on descriptions. It calls none of the package's
 // logic, so it also checks the definitions that the proofs rest on.
 
-import evolution { Definition, Flaw, Part, Primitive, Type, Value }
+import evolution { Action, Definition, Flaw, Part, Primitive, Type, Value }
 
 pub data Description { root: Type, definitions: List<Definition> }
 
@@ -101,6 +101,8 @@ fn Description.is_sound(self, type: Type) -> Bool {
       })
     :variant(cases) => are_apart(cases.map(case => [case.name] + case.aliases))
       and cases.count(case => case.is_wrapper) <= 1
+      and cases.count(case => case.is_catch_all) <= 1
+      and cases.all(case => not case.is_catch_all or @shape(case.payload) == :record([]))
       and cases.all(case => @is_sound(case.payload))
   }
 }
@@ -193,8 +195,14 @@ fn Description.has_values(self, type: Type, entered: List<Text> = []) -> Bool {
   }
 }
 
-// Reads old values as new ones, and notes the path of each part that can't be read.
-pub data Reader { older: Description, newer: Description, troubles: List<List<Part>> = [] }
+// Reads old values as new ones, and notes the path of each part that can't be read, and each case
+// that's caught.
+pub data Reader {
+  older: Description,
+  newer: Description,
+  troubles: List<List<Part>> = [],
+  catches: List<Action> = [],
+}
 
 pub fn Reader.read_whole(edit self, value: Value) -> Value? {
   output = @read(@older.root, @newer.root, value, [])
@@ -215,7 +223,8 @@ fn Reader.have_nothing_in_common(self, old_type: Type, new_type: Type) -> Bool {
     }
     (some(:variant(older)), some(:variant(newer))) => {
       names = newer.flat_map(case => [case.name] + case.aliases)
-      not older.any(case => names.has(case.name) and @older.has_values(case.payload))
+      not newer.any(case => case.is_catch_all)
+        and not older.any(case => names.has(case.name) and @older.has_values(case.payload))
     }
     else => true
   }
@@ -278,8 +287,11 @@ fn Reader.read(edit self, old_type: Type, new_type: Type, value: Value, path: Li
     }
     (some(:variant(older)), some(:variant(newer)), :case(name, payload)) => {
       source = older.first_where(case => case.name == name) else panic("the value is valid")
-      [target] =
-        newer.filter(case => case.name == name or case.aliases.has(name)) else return @give_up(path)
+      [target] = newer.filter(case => case.name == name or case.aliases.has(name)) else {
+        catch_all = newer.first_where(case => case.is_catch_all) else return @give_up(path)
+        @catches.push(:catch_case(name, catch_all.name))
+        return Value.case_of(catch_all.name)
+      }
 
       Value.case_of(
         target.name,

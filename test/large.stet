@@ -151,6 +151,39 @@ fn long_circle_of_marks() -> Bool {
   false
 }
 
+fn many_caught_cases() -> Bool {
+  older =
+    Schema.new(:list(:variant(List.filled_by(size, at => Case { name: "a{at}", payload: large }))))
+  newer = Schema.new(:list(:variant([Case { name: "other", is_catch_all: true }])))
+  items = List.filled_by(1_000_000, at => Value.case_of("a{at % size}", :int(at)))
+  plan = plan_for(older, newer)
+  plan.convert(Value.list_of(items))
+      == Value.list_of(List.filled(items.size, Value.case_of("other")))
+    and plan.changes().count(change => change.action is :catch_case(_, _)) == size
+}
+
+// Each type is a variant with the case `last`, and a case that holds the next type.
+fn variant_ladder(last: Case) -> Schema {
+  rungs = List.filled_by(size, at => Definition {
+    name: "T{at}",
+    type: :variant([Case { name: "next", payload: :named("T{(at + 1) % size}") }, last]),
+  })
+
+  Schema.new(:named("T0"), rungs)
+}
+
+fn many_catch_alls_and_a_deep_payload() -> Bool {
+  older = variant_ladder(Case { name: "end", payload: small })
+  var value = Value.case_of("end", :int(7))
+  for _ in 0..size { value = Value.case_of("next", value) }
+
+  other = Case { name: "other", is_catch_all: true }
+  plan = plan_for(older, variant_ladder(other))
+  plan.changes().size == size
+    and plan.convert(value).at(List.filled(size, Part.case("next"))) == Value.case_of("other")
+    and plan_for(older, Schema.new(:variant([other]))).convert(value) == Value.case_of("other")
+}
+
 fn run<E>(name: Str, passes: fn() -> Bool fails E) {
   start = Clock.monotonic()
   if not passes() { panic("a large case gave the wrong answer") }
@@ -169,4 +202,6 @@ fn main() {
   run("a long text in nested wrappers", long_text_in_nested_wrappers)
   run("wide types in many wrappers", wide_types_in_many_wrappers)
   run("a long circle of marks", long_circle_of_marks)
+  run("many caught cases", many_caught_cases)
+  run("many catch-alls, and a deep payload that's discarded", many_catch_alls_and_a_deep_payload)
 }

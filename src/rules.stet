@@ -192,8 +192,10 @@ pub proof fn reading_is_valid(comparison: Comparison, pair: Pair, value: Value, 
       :case(name, payload),
       :case(new_name, new_payload),
     ) => {
-      child = Pair { older: old_cases.payloads[name], newer: new_cases.payloads[new_name] }
-      reading_is_valid(comparison, child, payload, new_payload)
+      if target_of(name, new_cases) is not none {
+        child = Pair { older: old_cases.payloads[name], newer: new_cases.payloads[new_name] }
+        reading_is_valid(comparison, child, payload, new_payload)
+      }
     }
     else => {}
   }

@@ -12,7 +12,7 @@ import ./meaning { graph_has_same_values, is_value_of }
 import ./resolve { Origin, Resolved, parents_come_first, place_of, resolve }
 import ./samples { Sample, are_samples, find_samples, valid_value_has_sample }
 import ./value { Value }
-import ./well_formed { is_well_formed, only_defaults_and_circles_are_left }
+import ./well_formed { is_well_formed, only_faults_in_the_graph_are_left }
 
 pub type Schema {
   internal readonly root: TypeId,
@@ -60,9 +60,9 @@ pub fn Schema.new(take root: Type, take definitions: List<Definition> = []) -> S
 
   description: ProofOnly<Description> = proof_only(Description { root, definitions })
   resolved = resolve(root, definitions)
-  proof only_defaults_and_circles_are_left(
+  proof only_faults_in_the_graph_are_left(
     description.root, description.definitions, resolved.root, resolved.types, resolved.nodes,
-    resolved.marks,
+    resolved.marks, resolved.catch_alls,
   )
   refuse_invalid_defaults(resolved.nodes, resolved.origins)
   refuse_catch_all_payloads(resolved.nodes, resolved.catch_alls, resolved.origins)

@@ -2,17 +2,18 @@
 
 import ./graph { FieldNode, is_valid }
 import ./plan { Plan, is_plan }
-import ./rules { Comparison, Pair, share_a_case, sources_of }
+import ./rules { Comparison, Pair, share_a_case, sources_of, target_of }
 import ./samples { valid_value_has_sample }
 import ./schema { marked_field_has_no_default }
 import ./step { Step, is_step }
 import ./value { Value, weight_of_record }
 
-// The two compare the same graphs, but the new schema in `plain` has no marks.
+// The two compare the same graphs and catch-alls, but the new schema in `plain` has no marks.
 pub spec fn is_without_marks(plain: Comparison, marked: Comparison) -> Bool {
   identical(plain.older, marked.older)
     and identical(plain.widenings, marked.widenings)
     and identical(plain.newer.nodes, marked.newer.nodes)
+    and identical(plain.newer.catch_alls, marked.newer.catch_alls)
     and plain.newer.root == marked.newer.root
     and plain.newer.marks.is_empty()
 }
@@ -65,6 +66,7 @@ pub proof fn reading_survives_marks(
       }
     }
     (:variant(old_cases), :variant(new_cases), :case(name, payload), :case(new_name, filled)) => {
+      if target_of(name, new_cases) is none { return }
       child = Pair { older: old_cases.payloads[name], newer: new_cases.payloads[new_name] }
       valid_value_has_sample(plain.older.nodes, plain.older.samples, child.older, payload)
       reading_survives_marks(plain, marked, child, payload, filled)
@@ -102,10 +104,11 @@ proof fn step_survives_marks(plain: Comparison, marked: Comparison, pair: Pair, 
   match (older.nodes[pair.older], marked.newer.nodes[pair.newer], sample.value) {
     (:record(old_fields), :record(new_fields), _) =>
       filled_record_is_not_wrapped(marked, pair, old_fields, new_fields)
-    // The plan must have found a new case for the sample.
+    // The plan must have found a new case for the sample, or else a catch-all.
     (:variant(old_cases), :variant(new_cases), :case(name, payload)) => {
       valid_value_has_sample(older.nodes, older.samples, old_cases.payloads[name], payload)
-      prove share_a_case(old_cases, new_cases, older.samples)
+      prove marked.newer.catch_alls.has(pair.newer)
+        or share_a_case(old_cases, new_cases, older.samples)
     }
     else => {}
   }

@@ -1,6 +1,8 @@
 // Which descriptions are well formed, and a proof that their graphs show it. Nothing here runs.
 
-import ./catch_alls { has_one_catch_all_at_most }
+import ./catch_alls {
+  are_catch_alls_of, carries_nothing, catch_alls_are_empty, has_one_catch_all_at_most,
+}
 import ./circles { ends, ends_within, has_no_circles, inner_of }
 import ./description { Case, Definition, Field, Type }
 import ./faithful { is_faithful, is_node_of, stands_for }
@@ -87,25 +89,30 @@ pub spec fn covers_definitions(definitions: [Definition], types: [Type]) -> Bool
   }
 }
 
-// Once a description has a faithful graph, only its defaults and circles of marks can be wrong.
-pub proof fn only_defaults_and_circles_are_left(
+// Once a description has a faithful graph, only its defaults, its catch-alls' payloads and circles
+// of marks can be wrong.
+pub proof fn only_faults_in_the_graph_are_left(
   root: Type,
   definitions: [Definition],
   root_id: Int,
   types: [Type],
   nodes: [Node],
   marks: Map<TypeId, Mark>,
+  catch_alls: Map<TypeId, Text>,
 ) {
   require is_faithful(definitions, types, nodes), covers_definitions(definitions, types)
   require stands_for(definitions, types, root_id, root), are_marks_of(marks, types)
+  require are_catch_alls_of(catch_alls, types)
 
-  spec has_valid_defaults = every node in nodes { defaults_are_valid(nodes, node) }
+  spec has_no_faults = (every node in nodes { defaults_are_valid(nodes, node) })
+    and catch_alls_are_empty(nodes, catch_alls)
+    and has_no_circles(nodes, marks)
 
-  claim if has_valid_defaults and has_no_circles(nodes, marks) { is_well_formed(root, definitions) }
-  claim if are_sound(definitions, types) { has_valid_defaults and has_no_circles(nodes, marks) }
+  claim if has_no_faults { is_well_formed(root, definitions) }
+  claim if are_sound(definitions, types) { has_no_faults }
 
-  if has_valid_defaults and has_no_circles(nodes, marks) {
-    numbered_type_is_sound(definitions, types, nodes, marks, root_id, root)
+  if has_no_faults {
+    numbered_type_is_sound(definitions, types, nodes, marks, catch_alls, root_id, root)
 
     // The same goes for each definition, through its own node.
     prove every definition in definitions {
@@ -115,13 +122,19 @@ pub proof fn only_defaults_and_circles_are_left(
         }
       }
     } by {
-      numbered_type_is_sound(definitions, types, nodes, marks, id, definition.type)
+      numbered_type_is_sound(definitions, types, nodes, marks, catch_alls, id, definition.type)
     }
   }
 
   if are_sound(definitions, types) {
     prove every id, node in nodes { defaults_are_valid(nodes, node) } by {
       defaults_agree(definitions, types, nodes, id)
+    }
+
+    prove every id, node in nodes {
+      if catch_alls.get(id) is some(name) { carries_nothing(nodes, node, name) }
+    } by {
+      payloads_agree(definitions, types, nodes, catch_alls, id)
     }
 
     prove every id in 0..nodes.size { ends(nodes, marks, id) } by {
@@ -135,19 +148,21 @@ proof fn numbered_type_is_sound(
   types: [Type],
   nodes: [Node],
   marks: Map<TypeId, Mark>,
+  catch_alls: Map<TypeId, Text>,
   id: Int,
   type: Type,
 ) {
   require is_faithful(definitions, types, nodes), stands_for(definitions, types, id, type)
   require every node in nodes { defaults_are_valid(nodes, node) }
   require are_marks_of(marks, types), has_no_circles(nodes, marks)
+  require are_catch_alls_of(catch_alls, types), catch_alls_are_empty(nodes, catch_alls)
   decreases type.weight()
   claim is_sound(definitions, type)
 
   ends_agree(definitions, types, nodes, marks, id, type)
   match (type, nodes[id]) {
     (:list(item) | :wrapper_list(item), :list(item_id)) =>
-      numbered_type_is_sound(definitions, types, nodes, marks, item_id, item)
+      numbered_type_is_sound(definitions, types, nodes, marks, catch_alls, item_id, item)
     (:record(fields), :record(field_nodes)) => {
       defaults_agree(definitions, types, nodes, id)
       prove every at, field in fields { is_sound(definitions, field.type) } by {
@@ -156,15 +171,19 @@ proof fn numbered_type_is_sound(
           types,
           nodes,
           marks,
+          catch_alls,
           field_nodes.value_at(at).type,
           field.type,
         )
       }
     }
     (:variant(cases), :variant(case_nodes)) => {
+      payloads_agree(definitions, types, nodes, catch_alls, id)
       prove every at, case in cases { is_sound(definitions, case.payload) } by {
         payload_id = case_nodes.payloads.value_at(at)
-        numbered_type_is_sound(definitions, types, nodes, marks, payload_id, case.payload)
+        numbered_type_is_sound(
+          definitions, types, nodes, marks, catch_alls, payload_id, case.payload,
+        )
       }
     }
     else => {}
@@ -188,6 +207,37 @@ proof fn defaults_agree(definitions: [Definition], types: [Type], nodes: [Node],
         field_id = field_nodes.value_at(at).type
         graph_has_same_values(definitions, types, nodes, field_id, field.type, default)
       }
+    }
+  }
+}
+
+proof fn payloads_agree(
+  definitions: [Definition],
+  types: [Type],
+  nodes: [Node],
+  catch_alls: Map<TypeId, Text>,
+  id: TypeId,
+) {
+  require is_faithful(definitions, types, nodes),
+    are_catch_alls_of(catch_alls, types),
+    id < nodes.size
+  claim match (types[id], catch_alls.get(id)) {
+    (:variant(cases), some(name)) => carries_nothing(nodes, nodes[id], name)
+      == every case in cases { payload_fits(definitions, case) }
+    (:variant(cases), none) => every case in cases { payload_fits(definitions, case) }
+    else => not catch_alls.has(id)
+  }
+
+  prove is_node_of(definitions, types, nodes[id], types[id])
+
+  if types[id] is :variant(cases) and nodes[id] is :variant(case_nodes) {
+    prove every at, case in cases {
+      if case.is_catch_all {
+        carries_nothing(nodes, nodes[id], case.name) == payload_fits(definitions, case)
+      }
+    } by {
+      payload_id = case_nodes.payloads.value_at(at)
+      prove is_node_of(definitions, types, nodes[payload_id], types[payload_id])
     }
   }
 }

@@ -41,7 +41,7 @@ Change is Shown {
 }
 
 // The step does this to values.
-spec fn does(step: Step, action: Action) -> Bool {
+pub spec fn does(step: Step, action: Action) -> Bool {
   match (step, action) {
     (:widen(source, target), :widen(narrow, wide)) => narrow == source and wide == target
     (:record(record), :rename_field(older, newer)) =>

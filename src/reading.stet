@@ -290,7 +290,7 @@ spec fn agree(
   comparison.reads_as(pair, value, output) == is_read_as(comparison, older, newer, value, output)
 }
 
-proof fn node_is_as_written(schema: Schema, id: Size) {
+pub proof fn node_is_as_written(schema: Schema, id: Size) {
   require id < schema.nodes.size
   claim is_node_of(schema.description.definitions, schema.types, schema.nodes[id], schema.types[id])
 }

@@ -1,0 +1,80 @@
+// Proves that a catch-all only discards what it has to, and never in silence. Nothing here runs.
+
+import ./changes { changes_of, does }
+import ./plan { Plan, is_plan }
+import ./reading { node_is_as_written }
+import ./rules { Comparison, Pair }
+import ./samples { valid_value_has_sample }
+import ./step { Step, is_step }
+
+// The old variant has a case of this name, with values, and no new case has it as a name or an
+// alias.
+spec fn is_unanswered(comparison: Comparison, pair: Pair, name: Text) -> Bool {
+  comparison.older.nodes.get(pair.older) is some(:variant(old_cases))
+    and comparison.newer.nodes.get(pair.newer) is some(:variant(new_cases))
+    and old_cases.payloads.get(name) is some(payload)
+    and comparison.older.samples.get(payload) is some(some(_))
+    and not new_cases.payloads.has(name)
+    and not new_cases.aliases.has(name)
+}
+
+// Wherever a plan comes to a variant with a catch-all, it catches just the unanswered cases.
+// `changes_of` claims to list just what each step does.
+pub proof fn just_unanswered_cases_are_caught(plan: Plan, pair: Pair, name: Text, catch_all: Text) {
+  require plan.steps.has(pair)
+  claim does(plan.steps[pair], :catch_case(name, catch_all))
+    == (is_unanswered(plan.comparison, pair, name)
+      and plan.comparison.newer.catch_alls.get(pair.newer) == catch_all)
+
+  prove is_step(plan.comparison, pair, plan.steps[pair])
+
+  node_is_as_written(plan.comparison.newer, pair.newer)
+}
+
+// The two compare the same graphs and marks, but the new schema in `plain` has no catch-alls.
+pub spec fn is_without_catch_alls(plain: Comparison, catching: Comparison) -> Bool {
+  identical(plain.older, catching.older)
+    and identical(plain.widenings, catching.widenings)
+    and identical(plain.newer.nodes, catching.newer.nodes)
+    and identical(plain.newer.marks, catching.newer.marks)
+    and plain.newer.root == catching.newer.root
+    and plain.newer.catch_alls.is_empty()
+}
+
+// A user who forbids catches is safe: a plan that lists none follows the rules with no catch-alls.
+pub proof fn plan_with_no_catch_needs_no_catch_all(plan: Plan, plain: Comparison) {
+  require is_without_catch_alls(plain, plan.comparison)
+  claim if every change in changes_of(plan) { change.action is not :catch_case(_, _) } {
+    is_plan(plain, plan.steps)
+  }
+
+  if every change in changes_of(plan) { change.action is not :catch_case(_, _) } {
+    prove every pair, step in plan.steps { is_step(plain, pair, step) } by {
+      if step is :variant(cases) {
+        prove every name, case in cases { case.payload is not none } by {
+          prove not does(step, :catch_case(name, case.new_name))
+        }
+      }
+
+      step_needs_no_catch_all(plain, plan.comparison, pair, step)
+    }
+  }
+}
+
+proof fn step_needs_no_catch_all(plain: Comparison, catching: Comparison, pair: Pair, step: Step) {
+  require is_without_catch_alls(plain, catching), is_step(catching, pair, step)
+  require if step is :variant(cases) {
+    every _, case in cases { case.payload is not none }
+  }
+
+  claim is_step(plain, pair, step)
+
+  // The sample's case wasn't caught, so the two variants share it, and a mark wouldn't wrap them.
+  older = plain.older
+  sample = older.samples[pair.older] else return
+  if older.nodes[pair.older] is :variant(old_cases) and sample.value is :case(name, payload) {
+    valid_value_has_sample(older.nodes, older.samples, old_cases.payloads[name], payload)
+  }
+
+  prove plain.inner_pair(pair) == catching.inner_pair(pair)
+}

@@ -85,6 +85,8 @@ pub fn resolve(take root: Type, take definitions: List<Definition>) -> Resolved 
     }
 
     invariant if is_well_formed(old root, old definitions) { numbering.has_sound_types() }
+
+    // Each node so far says just what its type does.
     invariant every id, node in nodes {
       is_node_of(old definitions, numbering.types, node, numbering.types[id])
     }

@@ -131,12 +131,6 @@ pub proof fn only_faults_in_the_graph_are_left(
       defaults_agree(definitions, types, nodes, id)
     }
 
-    prove every id, node in nodes {
-      if catch_alls.get(id) is some(name) { carries_nothing(nodes, node, name) }
-    } by {
-      payloads_agree(definitions, types, nodes, catch_alls, id)
-    }
-
     prove every id in 0..nodes.size { ends(nodes, marks, id) } by {
       ends_agree(definitions, types, nodes, marks, id, types[id])
     }
@@ -178,7 +172,6 @@ proof fn numbered_type_is_sound(
       }
     }
     (:variant(cases), :variant(case_nodes)) => {
-      payloads_agree(definitions, types, nodes, catch_alls, id)
       prove every at, case in cases { is_sound(definitions, case.payload) } by {
         payload_id = case_nodes.payloads.value_at(at)
         numbered_type_is_sound(
@@ -207,37 +200,6 @@ proof fn defaults_agree(definitions: [Definition], types: [Type], nodes: [Node],
         field_id = field_nodes.value_at(at).type
         graph_has_same_values(definitions, types, nodes, field_id, field.type, default)
       }
-    }
-  }
-}
-
-proof fn payloads_agree(
-  definitions: [Definition],
-  types: [Type],
-  nodes: [Node],
-  catch_alls: Map<TypeId, Text>,
-  id: TypeId,
-) {
-  require is_faithful(definitions, types, nodes),
-    are_catch_alls_of(catch_alls, types),
-    id < nodes.size
-  claim match (types[id], catch_alls.get(id)) {
-    (:variant(cases), some(name)) => carries_nothing(nodes, nodes[id], name)
-      == every case in cases { payload_fits(definitions, case) }
-    (:variant(cases), none) => every case in cases { payload_fits(definitions, case) }
-    else => not catch_alls.has(id)
-  }
-
-  prove is_node_of(definitions, types, nodes[id], types[id])
-
-  if types[id] is :variant(cases) and nodes[id] is :variant(case_nodes) {
-    prove every at, case in cases {
-      if case.is_catch_all {
-        carries_nothing(nodes, nodes[id], case.name) == payload_fits(definitions, case)
-      }
-    } by {
-      payload_id = case_nodes.payloads.value_at(at)
-      prove is_node_of(definitions, types, nodes[payload_id], types[payload_id])
     }
   }
 }

@@ -41,3 +41,46 @@ README.md said too much of `plan.changes()`. In a scratch copy, `stet prove` sti
 `Schema.place` returning the root's place for every type, and with `Plan.changes` leaving out every
 drop: the claims use `place` themselves, and are on `changes_of` and not on the method that calls it.
 No claim says that a plan has only the steps that the root leads to, either.
+
+## 2027-01-06, at 982449c: no bug found
+
+### What was tried
+This looked where the review above didn't, again from separate programs that added the package.
+- 100,000 random schemas, each revised up to four times in a row, with its values carried from one
+  version to the next: 276,000 plans, 48,000 examples and 2.2 million conversions.
+  - Each schema was also written another way, with its members and definitions shuffled, its names
+    unrolled and its types given new names. That never changed the verdict, the set of actions, a
+    converted value or the length of an example's path, and the two forms always got an identity.
+  - A caller's own interpreter of `plan.steps` agreed with `convert`. A plan that listed no drop or
+    catch lost no primitive, no change was listed twice, and `abbreviated` kept the start of the text.
+- Other builds. On 2,000 of those schemas, development and JavaScript builds gave the same results
+  as the native one, and all of test/large.stet passes in JavaScript. A user's `stet release` of the
+  README's first example passes, and so do their `stet prove deps` and the package's own release.
+- One plan shared by four cores, for a million small values and for one 200,000 deep. A value a
+  million deep, returned from `tasks.isolated`. Memory stayed at 13 MB through 500,000 rounds of
+  checking, converting and refusing.
+- The limits that the README gives for wrapping: moving only some fields, an envelope that shares a
+  field's name, a variant with its own `none`, lists of lists, and a catch-all inside a wrapper.
+  Each broke, or listed what it did, as the README says.
+- Every 16-bit integer widened to both floats, a NaN default, empty variants, and extreme arguments
+  to `Value.at` and `abbreviated`.
+
+### For the owner to decide
+The five above still stand. These are new, and none is a wrong answer. Worst first:
+
+1. **`==` on a deep value stops the program.** The README says that it recurses, but not how soon
+   that matters. A linked list of 1,000 items converts in a JavaScript build, and then
+   `converted == original` stops with "The recursion is too deep" (300 items pass). A native build
+   passes at 200,000 and stops at 300,000. A game that compares a save with its upgrade could meet
+   this, and the package offers no other way to compare values, short of printing them.
+2. **A check costs pairs × width, and the README counts only pairs.** It gives about a second for a
+   million. One old variant of 5,000 cases, read by 5,000 small new variants with catch-alls, is
+   5,000 pairs, and took 3.6 s and 3.4 GB. One old record of 10,000 fields, read by 10,000 new
+   records of one field each, took 4.4 s and 3.9 GB. Both grow with the square of the schemas' size,
+   so a broker that checks other people's schemas needs a limit on size as well as on depth.
+3. **A name can pass for something else in the list of changes.** This goes further than the dotted
+   names above. A definition named `$` has the same place as the root. Dropping one field named
+   `"x\n$: add field y = 1"` prints as two lines, the second of them a change that the plan doesn't
+   make. That could mislead a person who reads the list, though each `action` is right.
+4. **`abbreviated` limits its text, and not its work.** `abbreviated(20)` on a list of 10 million
+   integers took 2 s, and the program peaked at 2.2 GB.

@@ -133,10 +133,11 @@ test "a catch is listed once for each pair of variants, with both places" {
     == ["Kind: catch case b as other", "Kind -> $.z: catch case b as rest"]
 }
 
-test "a mark beside a catch-all doesn't change the plan, even if no case is shared" {
-  level: Type = :variant([case("low"), case("high")])
-  holder = Case { name: "some", payload: level, is_wrapper: each(false, true) }
-  expect upgrade(Schema.new(level), variant_of([holder, catch_all("other")]), Value.case_of("high"))
+test "a mark beside a catch-all doesn't change the plan" {
+  cases: List<Case> = [case("none"), case("low"), case("high")]
+  holder = Case { name: "some", payload: :variant(cases), is_wrapper: each(false, true) }
+  newer = variant_of([case("none"), holder, catch_all("other")])
+  expect upgrade(variant_of(cases), newer, Value.case_of("high"))
     == ["other", "$: catch case low as other", "$: catch case high as other"]
 }
 
@@ -159,4 +160,32 @@ test "a case may be caught inside a wrapper" {
   newer = Schema.new(optional(:variant([case("a"), catch_all("other")])))
   expect upgrade(variant_of([case("a"), case("b", int32)]), newer, Value.case_of("b", :int(5)))
     == ["some(other)", "$: wrap in case some", "$ -> $:some: catch case b as other"]
+}
+
+const level: Type = :variant([case("low"), case("high")])
+
+fn known_or_unknown(is_wrapper: Bool) -> Schema {
+  variant_of([catch_all("unknown"), Case { name: "known", payload: level, is_wrapper }])
+}
+
+test "a variant that shares no case is read as if there were no catch-all" {
+  high = Value.case_of("high")
+  expect upgrade(Schema.new(level), known_or_unknown(true), high)
+    == ["known(high)", "$: wrap in case known"]
+  expect upgrade(Schema.new(level), known_or_unknown(false), high)
+    == ["low breaks at $: the new type has no case for low"]
+
+  payments = variant_of([case("card"), case("cheque"), case("cash")])
+  colors = variant_of([case("red"), case("green"), catch_all("other")])
+  expect upgrade(payments, colors, Value.case_of("cash"))
+    == ["card breaks at $: the new type has no case for card"]
+}
+
+test "one shared case is enough, even the catch-all's own, if it has finite values" {
+  (high, newer) = (Value.case_of("high"), known_or_unknown(true))
+  expect upgrade(variant_of([case("low"), case("high"), case("unknown")]), newer, high)
+    == ["unknown", "$: catch case low as unknown", "$: catch case high as unknown"]
+
+  older = variant_of([case("low"), case("high"), case("unknown", :named("Endless"))])
+  expect upgrade(older, newer, high) == ["known(high)", "$: wrap in case known"]
 }

@@ -31,6 +31,23 @@ pub proof fn just_unanswered_cases_are_caught(plan: Plan, pair: Pair, name: Text
   node_is_as_written(plan.comparison.newer, pair.newer)
 }
 
+// No variant is swallowed whole: wherever a plan reads one, it keeps some case that has values.
+pub proof fn some_case_is_kept(plan: Plan, pair: Pair) {
+  claim if plan.steps.get(pair) is some(:variant(cases)) {
+    any _, case in cases {
+      case.payload is some(kept) and plan.comparison.older.samples.get(kept.older) is some(some(_))
+    }
+  }
+
+  step = plan.steps.get(pair) else return
+  prove is_step(plan.comparison, pair, step)
+  older = plan.comparison.older
+  sample = older.samples[pair.older] else return
+  if older.nodes[pair.older] is :variant(old_cases) and sample.value is :case(name, payload) {
+    valid_value_has_sample(older.nodes, older.samples, old_cases.payloads[name], payload)
+  }
+}
+
 // The two compare the same graphs and marks, but the new schema in `plain` has no catch-alls.
 pub spec fn is_without_catch_alls(plain: Comparison, catching: Comparison) -> Bool {
   identical(plain.older, catching.older)
@@ -39,6 +56,17 @@ pub spec fn is_without_catch_alls(plain: Comparison, catching: Comparison) -> Bo
     and identical(plain.newer.marks, catching.newer.marks)
     and plain.newer.root == catching.newer.root
     and plain.newer.catch_alls.is_empty()
+}
+
+// Declaring a catch-all never costs data that a plan would have kept: the same steps still apply.
+pub proof fn plan_survives_catch_alls(plan: Plan, catching: Comparison) {
+  require is_without_catch_alls(plan.comparison, catching)
+  claim is_plan(catching, plan.steps)
+
+  prove every pair, step in plan.steps { is_step(catching, pair, step) } by {
+    prove is_step(plan.comparison, pair, step)
+    prove plan.comparison.inner_pair(pair) == catching.inner_pair(pair)
+  }
 }
 
 // A user who forbids catches is safe: a plan that lists none follows the rules with no catch-alls.

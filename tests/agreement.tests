@@ -422,6 +422,33 @@ test "a plan that lists no catch does just what it would with no catch-alls" (se
   expect plan.steps == plain.steps and plan.changes() == plain.changes()
 }
 
+// Adds a catch-all to every variant, and changes nothing else.
+fn with_spare_catch_alls(type: Type) -> Type {
+  match type {
+    :primitive(_) | :named(_) => type
+    :list(item) => :list(with_spare_catch_alls(item))
+    :wrapper_list(item) => :wrapper_list(with_spare_catch_alls(item))
+    :record(fields) =>
+      :record(fields.map(field => Field { ..field, type: with_spare_catch_alls(field.type) }))
+    :variant(cases) => {
+      kept = cases.map(case => Case { ..case, payload: with_spare_catch_alls(case.payload) })
+      :variant(kept + [Case { name: "z", is_catch_all: true }])
+    }
+  }
+}
+
+test "adding catch-alls doesn't change a plan that needs none" (seed: u64) {
+  var rng = random.new(seed)
+  (older, revision) = marked_revision(seed)
+  for newer in [revision, with_each_type(older, type => only_wrapped(edit rng, type))] {
+    plain = plan_between(older, newer) else continue
+    plan = plan_between(older, with_each_type(newer, with_spare_catch_alls))
+      else panic("catch-alls turned a plan into a break")
+
+    expect plan.changes() == plain.changes()
+  }
+}
+
 test "the random schemas with catch-alls reach every ending often, and often catch" {
   var endings = List<Ending>(), catching = 0, also_wrapping = 0
   for seed in 0..3000 {

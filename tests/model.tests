@@ -223,8 +223,7 @@ fn Reader.have_nothing_in_common(self, old_type: Type, new_type: Type) -> Bool {
     }
     (some(:variant(older)), some(:variant(newer))) => {
       names = newer.flat_map(case => [case.name] + case.aliases)
-      not newer.any(case => case.is_catch_all)
-        and not older.any(case => names.has(case.name) and @older.has_values(case.payload))
+      not older.any(case => names.has(case.name) and @older.has_values(case.payload))
     }
     else => true
   }
@@ -288,6 +287,7 @@ fn Reader.read(edit self, old_type: Type, new_type: Type, value: Value, path: Li
     (some(:variant(older)), some(:variant(newer)), :case(name, payload)) => {
       source = older.first_where(case => case.name == name) else panic("the value is valid")
       [target] = newer.filter(case => case.name == name or case.aliases.has(name)) else {
+        if @have_nothing_in_common(old_type, new_type) { return @give_up(path) }
         catch_all = newer.first_where(case => case.is_catch_all) else return @give_up(path)
         @catches.push(:catch_case(name, catch_all.name))
         return Value.case_of(catch_all.name)

@@ -1,12 +1,7 @@
 # Notes
 
 ## Open questions about the spec
-- Should a variant that has both a marked case and a catch-all wrap an old variant that shares no
-  case with it? Against `none | *some(low | high) | ?other`, the old `low | high` could be wrapped
-  in `some` or caught by `other`. It's caught, because that's the plan with the mark taken off, and
-  rule 8 says that a mark can't change a plan. So declaring a catch-all can turn a wrap, which lost
-  nothing, into catches, which are listed but discard data. Wrapping instead would need an exception
-  to rule 8.
+None.
 
 ## Rules that must always hold
 1. If I get a plan, it converts every valid old value, and what comes out is valid under the new
@@ -20,12 +15,13 @@
 6. Checking always ends, even on recursive types.
 7. A malformed schema is refused, and an ambiguous alias is never settled by a guess.
 8. Marks only turn breaks into plans. If I get a plan with the marks taken off, then with them I get
-   the same changes and the same converted values.
+   the same changes and the same converted values. That holds beside a catch-all too.
 9. Wrapping loses nothing: my old value is inside, exactly once, read by the usual rules.
 10. Every promise about plans, examples and ending covers schemas with marks too.
 11. A case that the new variant answers to is never caught. Trouble in its payload still breaks.
 12. No case is caught without being listed.
 13. Schemas with no catch-all get the same answers as before there were catch-alls.
+14. A catch-all never swallows a whole variant, and never changes a plan that works without it.
 
 ## Other rules
 - Primitives are compared by type and not by value: `int32` to `int8` breaks even for data that

@@ -18,12 +18,13 @@ spec fn is_unanswered(comparison: Comparison, pair: Pair, name: Text) -> Bool {
     and not new_cases.aliases.has(name)
 }
 
-// Wherever a plan comes to a variant with a catch-all, it catches just the unanswered cases.
+// Wherever a plan reads a variant as one with a catch-all, it catches just the unanswered cases.
 // `changes_of` claims to list just what each step does.
 pub proof fn just_unanswered_cases_are_caught(plan: Plan, pair: Pair, name: Text, catch_all: Text) {
   require plan.steps.has(pair)
   claim does(plan.steps[pair], :catch_case(name, catch_all))
     == (is_unanswered(plan.comparison, pair, name)
+      and plan.steps[pair] is not :wrap(_)
       and plan.comparison.newer.catch_alls.get(pair.newer) == catch_all)
 
   prove is_step(plan.comparison, pair, plan.steps[pair])

@@ -1,6 +1,7 @@
 // How an old value is read, in terms of the two descriptions that the user wrote, and a proof that
 // the rules on graphs say the same. Nothing here runs.
 
+import ./catch_alls { is_catch_all_of }
 import ./description { Case, Definition, Field, Type }
 import ./faithful {
   are_case_aliases, are_field_nodes, are_payloads, are_same_aliases, is_node_of, stands_for,
@@ -82,7 +83,12 @@ spec fn is_read_as(
       source.name == name and any target in new_cases {
         target.name == new_name
           and if has_no_target(name, new_cases) {
-            target.is_catch_all and filled.value is :record(entries) and entries.is_empty()
+            target.is_catch_all
+              and not have_nothing_in_common(
+                comparison.older.description.definitions, old_shape, new_shape,
+              )
+              and filled.value is :record(entries)
+              and entries.is_empty()
           } else {
             answers_to(target.name, target.aliases, name)
               and is_read_as(comparison, source.payload, target.payload, payload, filled)
@@ -93,8 +99,7 @@ spec fn is_read_as(
   }
 }
 
-// The two types are of different kinds, or no new member answers to an old one that counts. A
-// catch-all can take any old case, so a variant with one has something in common with every other.
+// The two types are of different kinds, or no new member answers to an old one that counts.
 spec fn have_nothing_in_common(old_definitions: [Definition], older: Type, newer: Type) -> Bool {
   match (older, newer) {
     (:primitive(_), :primitive(_)) => false
@@ -102,16 +107,11 @@ spec fn have_nothing_in_common(old_definitions: [Definition], older: Type, newer
     (:record(old_fields), :record(new_fields)) => every field in new_fields {
       has_no_source(field, old_fields)
     }
-    (:variant(old_cases), :variant(new_cases)) => not has_catch_all(new_cases)
-      and every source in old_cases {
-        has_no_values(old_definitions, source.payload) or has_no_target(source.name, new_cases)
-      }
+    (:variant(old_cases), :variant(new_cases)) => every source in old_cases {
+      has_no_values(old_definitions, source.payload) or has_no_target(source.name, new_cases)
+    }
     else => true
   }
-}
-
-spec fn has_catch_all(cases: [Case]) -> Bool {
-  any case in cases { case.is_catch_all }
 }
 
 spec fn has_no_values(definitions: [Definition], type: Type) -> Bool {
@@ -273,6 +273,13 @@ proof fn pair_reads_as_described(
             comparison, child, source.payload, target.payload, payload, filled,
           )
         }
+
+        catches_as_described(comparison, pair)
+        prove is_catch_all_of(comparison.newer.catch_alls.get(pair.newer), new_type)
+        prove (target_of(name, new_nodes) is none) == has_no_target(name, new_cases)
+        prove agree(comparison, pair, older, newer, value, output) by {
+          cases has_no_target(name, new_cases)
+        }
       }
     }
     else => {}
@@ -351,6 +358,28 @@ proof fn wraps_as_described(comparison: Comparison, pair: Pair) {
     (:variant(old_cases), :variant(new_cases), :variant(old_nodes), :variant(new_nodes)) =>
       cases_are_shared_as_written(comparison, old_cases, new_cases, old_nodes, new_nodes)
     else => {}
+  }
+}
+
+proof fn catches_as_described(comparison: Comparison, pair: Pair) {
+  require comparison.has(pair)
+
+  spec old_type = comparison.older.types[pair.older]
+  spec new_type = comparison.newer.types[pair.newer]
+
+  claim if (old_type, new_type) is (:variant(_), :variant(_)) {
+    if have_nothing_in_common(comparison.older.description.definitions, old_type, new_type) {
+      comparison.catch_all(pair) is none
+    } else {
+      comparison.catch_all(pair) == comparison.newer.catch_alls.get(pair.newer)
+    }
+  }
+
+  node_is_as_written(comparison.older, pair.older)
+  node_is_as_written(comparison.newer, pair.newer)
+  if (old_type, new_type, comparison.older.nodes[pair.older], comparison.newer.nodes[pair.newer])
+      is (:variant(old_cases), :variant(new_cases), :variant(old_nodes), :variant(new_nodes)) {
+    cases_are_shared_as_written(comparison, old_cases, new_cases, old_nodes, new_nodes)
   }
 }
 

@@ -50,6 +50,17 @@ pub spec fn share_a_case(old_cases: Cases, new_cases: Cases, samples: [Sample?])
   }
 }
 
+// The new variant's catch-all, if it catches for this pair. It only does if the two share a case.
+pub spec fn Comparison.catch_all(self, pair: Pair) -> Text? {
+  :variant(old_cases) = try @older.nodes.get(pair.older) else return none
+  :variant(new_cases) = try @newer.nodes.get(pair.newer) else return none
+  if share_a_case(old_cases, new_cases, @older.samples) {
+    @newer.catch_alls.get(pair.newer)
+  } else {
+    none
+  }
+}
+
 // If the old type is wrapped, this is the pair that reads its values inside the wrapper.
 pub spec fn Comparison.inner_pair(self, pair: Pair) -> Pair? {
   claim if result is some(inner) {
@@ -61,8 +72,7 @@ pub spec fn Comparison.inner_pair(self, pair: Pair) -> Pair? {
   have_anything_in_common = match (@older.nodes[pair.older], @newer.nodes[pair.newer]) {
     (:list(_), :list(_)) => true
     (:record(older), :record(newer)) => share_a_field(older, newer)
-    (:variant(older), :variant(newer)) =>
-      @newer.catch_alls.has(pair.newer) or share_a_case(older, newer, @older.samples)
+    (:variant(older), :variant(newer)) => share_a_case(older, newer, @older.samples)
     else => false
   }
 
@@ -146,7 +156,7 @@ pub spec fn Comparison.reads_as(self, pair: Pair, value: Value, output: Value) -
         some(target) => target == new_name
           and new_cases.payloads.get(new_name) is some(newer)
           and @reads_as(Pair { older, newer }, payload, new_payload)
-        none => @newer.catch_alls.get(pair.newer) == new_name
+        none => @catch_all(pair) == new_name
           and new_payload.value is :record(entries)
           and entries.is_empty()
       }

@@ -6,7 +6,7 @@ import ./primitive { Primitive }
 import ./rules { Comparison, Pair, sources_of, target_of }
 import ./schema { marked_field_has_no_default }
 import ./value { Value }
-import ./wrap { WrapStep, find_inner_pair, is_wrap_step }
+import ./wrap { WrapStep, find_inner_pair, has_shared_case, is_wrap_step }
 
 // How to convert the values of one pair of types. A Pair in a step names a child's step.
 pub type Step =
@@ -134,7 +134,7 @@ pub spec fn is_case_step(
       and payload.older == older
       and new_cases.payloads.get(step.new_name) == payload.newer
     none => target_of(name, new_cases) is none
-      and comparison.newer.catch_alls.get(pair.newer) == step.new_name
+      and comparison.catch_all(pair) == step.new_name
       and comparison.older.samples.get(older) is some(some(_))
   }
 }
@@ -171,7 +171,7 @@ pub spec fn is_trouble(comparison: Comparison, pair: Pair, value: Value, reason:
     (:variant(_), :variant(new_cases), :removed_case(name)) => value is :case(held, _)
       and held == name
       and target_of(name, new_cases) is none
-      and not comparison.newer.catch_alls.has(pair.newer)
+      and comparison.catch_all(pair) is none
     (_, _, :different_types(old_kind, new_kind)) => old_kind == older.kind()
       and new_kind == newer.kind()
       and match (older, newer) {
@@ -310,6 +310,9 @@ fn compare_variants(
   old_cases: Cases,
   new_cases: Cases,
 ) -> Outcome {
+  proved require comparison.has(pair)
+
+  catcher = find_catcher(comparison, pair)
   var cases = Map<Text, CaseStep>()
   for name, older in old_cases.payloads {
     invariant every done, step in cases {
@@ -329,7 +332,7 @@ fn compare_variants(
     if new_cases.payloads.get(new_name) is some(newer) {
       cases[name] = CaseStep { new_name, payload: Pair { older, newer } }
     } else if comparison.older.samples[older] is some(sample) {
-      catch_all = comparison.newer.catch_alls.get(pair.newer) else {
+      catch_all = catcher else {
         value = Value.case_of(name, sample.value)
         return :trouble(Trouble { value, reason: :removed_case(name) })
       }
@@ -339,4 +342,15 @@ fn compare_variants(
   }
 
   :step(:variant(cases))
+}
+
+// Returns the catch-all that takes this pair's unanswered cases, if one does.
+fn find_catcher(comparison: Comparison, pair: Pair) -> Text? {
+  proved require comparison.has(pair)
+  claim result == comparison.catch_all(pair)
+
+  catch_all = try comparison.newer.catch_alls.get(pair.newer)
+  :variant(old_cases) = comparison.older.nodes[pair.older] else return none
+  :variant(new_cases) = comparison.newer.nodes[pair.newer] else return none
+  if has_shared_case(old_cases, new_cases, comparison.older.samples) { catch_all } else { none }
 }

@@ -104,11 +104,10 @@ proof fn step_survives_marks(plain: Comparison, marked: Comparison, pair: Pair, 
   match (older.nodes[pair.older], marked.newer.nodes[pair.newer], sample.value) {
     (:record(old_fields), :record(new_fields), _) =>
       filled_record_is_not_wrapped(marked, pair, old_fields, new_fields)
-    // The plan must have found a new case for the sample, or else a catch-all.
+    // The plan either found a new case for the sample, or caught it because another is shared.
     (:variant(old_cases), :variant(new_cases), :case(name, payload)) => {
       valid_value_has_sample(older.nodes, older.samples, old_cases.payloads[name], payload)
-      prove marked.newer.catch_alls.has(pair.newer)
-        or share_a_case(old_cases, new_cases, older.samples)
+      prove share_a_case(old_cases, new_cases, older.samples)
     }
     else => {}
   }

@@ -42,9 +42,7 @@ pub fn find_inner_pair(comparison: Comparison, pair: Pair) -> Pair? {
   is_read_directly = match (comparison.older.nodes[pair.older], new_node) {
     (:list(_), :list(_)) => true
     (:record(older), :record(newer)) => has_shared_field(older, newer)
-    // A catch-all gives a plan with the mark taken off, and a mark mustn't change a plan.
-    (:variant(older), :variant(newer)) => comparison.newer.catch_alls.has(pair.newer)
-      or has_shared_case(older, newer, comparison.older.samples)
+    (:variant(older), :variant(newer)) => has_shared_case(older, newer, comparison.older.samples)
     else => false
   }
 
@@ -60,7 +58,7 @@ fn has_shared_field(old_fields: Map<Text, FieldNode>, new_fields: Map<Text, Fiel
 }
 
 // It goes through the smaller variant, so that a wide one isn't scanned for each of many wrappers.
-fn has_shared_case(old_cases: Cases, new_cases: Cases, samples: [Sample?]) -> Bool {
+pub fn has_shared_case(old_cases: Cases, new_cases: Cases, samples: [Sample?]) -> Bool {
   proved require every _, payload in old_cases.payloads { payload < samples.size }
   claim result == share_a_case(old_cases, new_cases, samples)
 

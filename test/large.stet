@@ -152,8 +152,8 @@ fn long_circle_of_marks() -> Bool {
 }
 
 fn many_caught_cases() -> Bool {
-  older =
-    Schema.new(:list(:variant(List.filled_by(size, at => Case { name: "a{at}", payload: large }))))
+  retired = List.filled_by(size, at => Case { name: "a{at}", payload: large })
+  older = Schema.new(:list(:variant(retired + [Case { name: "other" }])))
   newer = Schema.new(:list(:variant([Case { name: "other", is_catch_all: true }])))
   items = List.filled_by(1_000_000, at => Value.case_of("a{at % size}", :int(at)))
   plan = plan_for(older, newer)
@@ -178,10 +178,11 @@ fn many_catch_alls_and_a_deep_payload() -> Bool {
   for _ in 0..size { value = Value.case_of("next", value) }
 
   other = Case { name: "other", is_catch_all: true }
+  only_end = Schema.new(:variant([Case { name: "end", payload: small }, other]))
   plan = plan_for(older, variant_ladder(other))
   plan.changes().size == size
     and plan.convert(value).at(List.filled(size, Part.case("next"))) == Value.case_of("other")
-    and plan_for(older, Schema.new(:variant([other]))).convert(value) == Value.case_of("other")
+    and plan_for(older, only_end).convert(value) == Value.case_of("other")
 }
 
 fn run<E>(name: Str, passes: fn() -> Bool fails E) {

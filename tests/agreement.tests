@@ -451,7 +451,7 @@ test "adding catch-alls doesn't change a plan that needs none" (seed: u64) {
 
 test "the random schemas with catch-alls reach every ending often, and often catch" {
   var endings = List<Ending>(), catching = 0, also_wrapping = 0
-  for seed in 0..3000 {
+  for seed in 0..4000 {
     (older, newer) = catching_revision(u64(seed))
     endings.push(compare_with_model(older, newer))
     _ = compare_with_unmarked(older, newer)

@@ -1,5 +1,5 @@
-import ./description { Field, Type }
-import ./helpers { case, chain, define, field, int32, int8, plan_for, text }
+import ./description { Case, Field, Type }
+import ./helpers { case, catch_all, chain, define, endless, field, int32, int8, plan_for, text }
 import ./schema { Schema }
 
 test "a plan lists each change once, with where it is in both schemas" {
@@ -45,4 +45,37 @@ test "the same change in two places is listed for each" {
   plan = plan_for(home_and_work(:record([field("fax", text)])), home_and_work(:record([])))
   expect plan.changes().map(change => "{change}")
     == ["$.home: drop field fax", "$.work: drop field fax"]
+}
+
+fn changes_between(older: [Case], newer: [Case]) -> List<Text> {
+  plan = plan_for(Schema.new(:variant(older), [endless()]), Schema.new(:variant(newer)))
+  plan.changes().map(change => "{change}")
+}
+
+test "a new case that answers to several old ones with finite values is listed as a merge" {
+  (debit, entry) = (case("debit", int32), case("entry", int32, ["debit", "credit"]))
+  renames: List<Text> = ["$: rename case debit to entry", "$: rename case credit to entry"]
+  expect changes_between([debit, case("credit", int32)], [entry])
+    == renames + ["$: merge cases debit, credit into entry"]
+  expect changes_between([case("entry", int32), debit], [entry])
+    == ["$: rename case debit to entry", "$: merge cases entry, debit into entry"]
+  expect changes_between([debit, case("credit", :named("Endless"))], [entry]) == renames
+}
+
+test "a merge follows the renames and catches, and leaves out the caught cases" {
+  older = ["a", "b", "c", "d"].map(name => case(name))
+  expect changes_between(older, [Case { ..catch_all("other"), aliases: ["c", "a"] }]) == [
+    "$: rename case a to other",
+    "$: catch case b as other",
+    "$: rename case c to other",
+    "$: catch case d as other",
+    "$: merge cases a, c into other",
+  ]
+}
+
+test "merges come in the order of their first old cases that have finite values" {
+  older = [case("void", :named("Endless"))] + ["y", "a", "x", "b", "c"].map(name => case(name))
+  newer: List<Case> = [case("x", aliases: ["b", "a", "void"]), case("y", aliases: ["c"])]
+  expect changes_between(older, newer).last_items(2)
+    == ["$: merge cases y, c into y", "$: merge cases a, x, b into x"]
 }

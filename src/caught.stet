@@ -22,7 +22,7 @@ spec fn is_unanswered(comparison: Comparison, pair: Pair, name: Text) -> Bool {
 // `changes_of` claims to list just what each step does.
 pub proof fn just_unanswered_cases_are_caught(plan: Plan, pair: Pair, name: Text, catch_all: Text) {
   require plan.steps.has(pair)
-  claim does(plan.steps[pair], :catch_case(name, catch_all))
+  claim does(plan.comparison.older, plan.steps[pair], :catch_case(name, catch_all))
     == (is_unanswered(plan.comparison, pair, name)
       and plan.steps[pair] is not :wrap(_)
       and plan.comparison.newer.catch_alls.get(pair.newer) == catch_all)
@@ -81,7 +81,7 @@ pub proof fn plan_with_no_catch_needs_no_catch_all(plan: Plan, plain: Comparison
     prove every pair, step in plan.steps { is_step(plain, pair, step) } by {
       if step is :variant(cases) {
         prove every name, case in cases { case.payload is not none } by {
-          prove not does(step, :catch_case(name, case.new_name))
+          prove not does(plan.comparison.older, step, :catch_case(name, case.new_name))
         }
       }
 

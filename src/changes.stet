@@ -4,11 +4,12 @@ import ./marks { Mark }
 import ./plan { Plan }
 import ./primitive { Primitive }
 import ./rules { Pair }
+import ./schema { Schema }
 import ./step { CaseStep, FieldStep, Step }
 import ./value { Value }
 
-// Each rename has the old name and then the new, and a catch has the old case and then the
-// catch-all.
+// Each rename has the old name and then the new, a catch has the old case and then the catch-all,
+// and a merge has the old cases and then the one that they all become.
 pub type Action =
   | widen(Primitive, Primitive)
   | rename_field(Text, Text)
@@ -16,6 +17,7 @@ pub type Action =
   | drop_field(Text)
   | rename_case(Text, Text)
   | catch_case(Text, Text)
+  | merge_cases(List<Text>, Text)
   | wrap(Mark)
 
 // The places say where the two types were written in their schemas, as in `Player.bag[]:potion`.
@@ -31,6 +33,7 @@ Change is Shown {
       :drop_field(name) => "drop field {name}"
       :rename_case(older, newer) => "rename case {older} to {newer}"
       :catch_case(older, catch_all) => "catch case {older} as {catch_all}"
+      :merge_cases(older, newer) => "merge cases {older.join(", ")} into {newer}"
       :wrap(:list) => "wrap in a list"
       :wrap(:field(name)) => "wrap in field {name}"
       :wrap(:case(name)) => "wrap in case {name}"
@@ -40,8 +43,8 @@ Change is Shown {
   }
 }
 
-// The step does this to values.
-pub spec fn does(step: Step, action: Action) -> Bool {
+// The step does this to the old schema's values.
+pub spec fn does(old_schema: Schema, step: Step, action: Action) -> Bool {
   match (step, action) {
     (:widen(source, target), :widen(narrow, wide)) => narrow == source and wide == target
     (:record(record), :rename_field(older, newer)) =>
@@ -55,11 +58,28 @@ pub spec fn does(step: Step, action: Action) -> Bool {
       and case.payload is not none
     (:variant(cases), :catch_case(older, catch_all)) =>
       cases.get(older) is some(case) and case.new_name == catch_all and case.payload is none
+    (:variant(cases), :merge_cases(older, newer)) =>
+      older.size > 1 and older == cases_read_as(old_schema, cases.entry_list(), newer)
     (:wrap(wrap), :wrap(mark)) => mark == wrap.mark
     (:wrap(wrap), :add_field(name, default)) =>
       wrap.defaults.get(name) is some(some(value)) and identical(value, default)
     else => false
   }
+}
+
+// The old cases that have finite values and that this new one answers to.
+pub spec fn cases_read_as(
+  old_schema: Schema,
+  cases: [MapEntry<Text, CaseStep>],
+  new_name: Text,
+) -> [Text] {
+  cases
+    .filter(case => case.value.new_name == new_name and keeps_values(old_schema, case.value))
+    .map(case => case.key)
+}
+
+pub spec fn keeps_values(old_schema: Schema, case: CaseStep) -> Bool {
+  case.payload is some(pair) and old_schema.samples.get(pair.older) is some(some(_))
 }
 
 // The change says what this pair's step does, and where the pair's types were written.
@@ -76,7 +96,7 @@ pub fn changes_of(plan: Plan) -> List<Change> {
   // another record drops one of the same name.
   claim every pair, step in plan.steps {
     every action: Action {
-      if does(step, action) {
+      if does(plan.comparison.older, step, action) {
         any change in result { reports(plan, change, pair, action) }
       }
     }
@@ -85,7 +105,8 @@ pub fn changes_of(plan: Plan) -> List<Change> {
   // Nothing else is listed.
   claim every change in result {
     any pair, step in plan.steps {
-      does(step, change.action) and reports(plan, change, pair, change.action)
+      does(plan.comparison.older, step, change.action)
+        and reports(plan, change, pair, change.action)
     }
   }
 
@@ -96,19 +117,20 @@ pub fn changes_of(plan: Plan) -> List<Change> {
   for pair, step in plan.steps {
     invariant every change in changes {
       any done, listed in plan.steps {
-        does(listed, change.action) and reports(plan, change, done, change.action)
+        does(plan.comparison.older, listed, change.action)
+          and reports(plan, change, done, change.action)
       }
     }
 
     invariant every done, listed in plan.steps {
       every action: Action {
-        if not _rest.has(done) and does(listed, action) {
+        if not _rest.has(done) and does(plan.comparison.older, listed, action) {
           any change in changes { reports(plan, change, done, action) }
         }
       }
     }
 
-    changes.append(actions_of(step).map(action => Change {
+    changes.append(actions_of(plan.comparison.older, step).map(action => Change {
       old_place: plan.comparison.older.place(pair.older),
       new_place: plan.comparison.newer.place(pair.newer),
       action,
@@ -118,10 +140,10 @@ pub fn changes_of(plan: Plan) -> List<Change> {
   changes
 }
 
-fn actions_of(step: Step) -> List<Action> {
-  claim every action in result { does(step, action) }
+fn actions_of(old_schema: Schema, step: Step) -> List<Action> {
+  claim every action in result { does(old_schema, step, action) }
   claim every action: Action {
-    if does(step, action) {
+    if does(old_schema, step, action) {
       any listed in result { identical(listed, action) }
     }
   }
@@ -131,7 +153,8 @@ fn actions_of(step: Step) -> List<Action> {
     :widen(narrow, wide) => [:widen(narrow, wide)]
     :record(record) => record.fields.filter_map((name, field) => field_action(name, field))
       + record.dropped.map(name => Action.drop_field(name))
-    :variant(cases) => cases.filter_map((name, case) => case_action(name, case))
+    :variant(cases) =>
+      cases.filter_map((name, case) => case_action(name, case))
     :wrap(wrap) => [Action.wrap(wrap.mark)]
       + wrap.defaults.filter_map((name, default) => Action.add_field(name, try default))
   }

@@ -153,7 +153,7 @@ fn compare_with_model(older: Description, newer: Description) -> Ending {
 
       actions = plan.changes().map(change => change.action)
       expect plan.is_identity == actions.is_empty()
-      expect reader.catches.all(caught => actions.has(caught))
+      expect reader.losses.all(loss => actions.has(loss))
       if values.is_empty() {
         :no_values
       } else if plan.is_identity {
@@ -424,17 +424,7 @@ test "a plan that lists no catch does just what it would with no catch-alls" (se
 
 // Adds a catch-all to every variant, and changes nothing else.
 fn with_spare_catch_alls(type: Type) -> Type {
-  match type {
-    :primitive(_) | :named(_) => type
-    :list(item) => :list(with_spare_catch_alls(item))
-    :wrapper_list(item) => :wrapper_list(with_spare_catch_alls(item))
-    :record(fields) =>
-      :record(fields.map(field => Field { ..field, type: with_spare_catch_alls(field.type) }))
-    :variant(cases) => {
-      kept = cases.map(case => Case { ..case, payload: with_spare_catch_alls(case.payload) })
-      :variant(kept + [Case { name: "z", is_catch_all: true }])
-    }
-  }
+  with_each_variant(type, cases => cases + [Case { name: "z", is_catch_all: true }])
 }
 
 test "adding catch-alls doesn't change a plan that needs none" (seed: u64) {
@@ -463,4 +453,68 @@ test "the random schemas with catch-alls reach every ending often, and often cat
 
   for ending in Ending.all { expect endings.count(reached => reached == ending) >= 100 }
   expect catching >= 100 and also_wrapping >= 10
+}
+
+// Rebuilds each variant in the type from what `revise` makes of its cases.
+fn with_each_variant(type: Type, revise: fn(List<Case>) -> List<Case>) -> Type {
+  match type {
+    :primitive(_) | :named(_) => type
+    :list(item) => :list(with_each_variant(item, revise))
+    :wrapper_list(item) => :wrapper_list(with_each_variant(item, revise))
+    :record(fields) =>
+      :record(fields.map(field => Field { ..field, type: with_each_variant(field.type, revise) }))
+    :variant(cases) => :variant(revise(cases.map(case => Case {
+      ..case,
+      payload: with_each_variant(case.payload, revise),
+    })))
+  }
+}
+
+fn twins_of(cases: [Case]) -> List<Case> {
+  cases.filter(case => case.name != "a").map(case => Case { ..case, name: "twin-{case.name}" })
+}
+
+fn with_twin_as_alias(case: Case) -> Case {
+  Case { ..case, aliases: case.aliases + ["twin-{case.name}"] }
+}
+
+// Most old cases get a twin, which the new case of the same name answers to.
+fn merging_revision(seed: u64) -> (Description, Description) {
+  (older, newer) = if seed % 3 == 0 { catching_revision(seed) } else { marked_revision(seed) }
+  (
+    with_each_type(older, type => with_each_variant(type, cases => twins_of(cases) + cases)),
+    with_each_type(newer, type => with_each_variant(type, cases => cases.map(with_twin_as_alias))),
+  )
+}
+
+// Returns whether two different old values become one, and expects the plan to list a loss if so.
+fn loses_data(older: Description, newer: Description) -> Bool {
+  plan = plan_between(older, newer) else return false
+  values = older.values(older.root, 5)
+  outputs = values.map(value => "{plan.convert(value)}")
+  if Set.of(outputs).size == Set.of(values.map(value => "{value}")).size { return false }
+  expect plan.changes()
+    .any(change => change.action is :drop_field(_) | :catch_case(_, _) | :merge_cases(_, _))
+  true
+}
+
+test "two old values only become one if a drop, a catch or a merge is listed" (seed: u64) {
+  for (older, newer) in [random_revision(seed), catching_revision(seed), merging_revision(seed)] {
+    _ = loses_data(older, newer)
+  }
+}
+
+test "the package agrees with the model on schemas that merge cases" (seed: u64) {
+  (older, newer) = merging_revision(seed)
+  _ = compare_with_model(older, newer)
+}
+
+test "the random schemas that merge cases often lose data" {
+  var losing = 0
+  for seed in 0..1000 {
+    (older, newer) = merging_revision(u64(seed))
+    if loses_data(older, newer) { losing += 1 }
+  }
+
+  expect losing >= 30
 }

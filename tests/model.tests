@@ -196,12 +196,12 @@ fn Description.has_values(self, type: Type, entered: List<Text> = []) -> Bool {
 }
 
 // Reads old values as new ones, and notes the path of each part that can't be read, and each case
-// that's caught.
+// that's caught or merged.
 pub data Reader {
   older: Description,
   newer: Description,
   troubles: List<List<Part>> = [],
-  catches: List<Action> = [],
+  losses: List<Action> = [],
 }
 
 pub fn Reader.read_whole(edit self, value: Value) -> Value? {
@@ -289,10 +289,15 @@ fn Reader.read(edit self, old_type: Type, new_type: Type, value: Value, path: Li
       [target] = newer.filter(case => case.name == name or case.aliases.has(name)) else {
         if @have_nothing_in_common(old_type, new_type) { return @give_up(path) }
         catch_all = newer.first_where(case => case.is_catch_all) else return @give_up(path)
-        @catches.push(:catch_case(name, catch_all.name))
+        @losses.push(:catch_case(name, catch_all.name))
         return Value.case_of(catch_all.name)
       }
 
+      merged = older
+        .filter(case => case.name == target.name or target.aliases.has(case.name))
+        .filter(case => @older.has_values(case.payload))
+
+      if merged.size > 1 { @losses.push(:merge_cases(merged.map(case => case.name), target.name)) }
       Value.case_of(
         target.name,
         @read(source.payload, target.payload, payload, path + [:case(name)]),

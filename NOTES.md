@@ -22,6 +22,8 @@ None.
 12. No case is caught without being listed.
 13. Schemas with no catch-all get the same answers as before there were catch-alls.
 14. A catch-all never swallows a whole variant, and never changes a plan that works without it.
+15. If a plan lists no drop, catch or merge, two different old values never become the same new one.
+    All NaNs count as one value.
 
 ## Other rules
 - Primitives are compared by type and not by value: `int32` to `int8` breaks even for data that
@@ -48,5 +50,7 @@ None.
   listed as renamed, with or without a catch-all (rule 13).
 - An old case is listed as caught once for each new variant that catches it. A variant's catches and
   renames come in the order of the old cases.
+- A variant's merges follow its renames and catches, in the order of their first old cases. An old
+  case with no finite values is no part of a merge, and doesn't count toward that order.
 - A converted record has its fields in the new schema's order, unless the plan is an identity. So
   does one that wraps a value. A default keeps the order that it was written in.

@@ -154,7 +154,7 @@ fn actions_of(old_schema: Schema, step: Step) -> List<Action> {
     :record(record) => record.fields.filter_map((name, field) => field_action(name, field))
       + record.dropped.map(name => Action.drop_field(name))
     :variant(cases) =>
-      cases.filter_map((name, case) => case_action(name, case))
+      cases.filter_map((name, case) => case_action(name, case)) + merges_of(old_schema, cases)
     :wrap(wrap) => [Action.wrap(wrap.mark)]
       + wrap.defaults.filter_map((name, default) => Action.add_field(name, try default))
   }
@@ -170,4 +170,36 @@ fn field_action(name: Text, field: FieldStep) -> Action? {
 fn case_action(name: Text, case: CaseStep) -> Action? {
   if case.payload is none { return :catch_case(name, case.new_name) }
   if case.new_name == name { none } else { :rename_case(name, case.new_name) }
+}
+
+// They come in the order of their first old cases.
+fn merges_of(old_schema: Schema, cases: Map<Text, CaseStep>) -> List<Action> {
+  claim every action in result {
+    action is :merge_cases(_, _) and does(old_schema, :variant(cases), action)
+  }
+
+  claim every action: Action {
+    if action is :merge_cases(_, _) and does(old_schema, :variant(cases), action) {
+      any listed in result { identical(listed, action) }
+    }
+  }
+
+  var sources = Map<Text, List<Text>>()
+  for at in 0..cases.size {
+    invariant every new_name: Text {
+      (sources.get(new_name) else [])
+        == cases_read_as(old_schema, cases.entry_list()[..at], new_name)
+    }
+
+    case = cases.value_at(at)
+    if case.payload is some(pair) and old_schema.samples.get(pair.older) is some(some(_)) {
+      sources.get_or_insert(case.new_name, []).push(cases.key_at(at))
+    }
+  }
+
+  sources.filter_map((new_name, names) => if names.size > 1 {
+    Action.merge_cases(names, new_name)
+  } else {
+    none
+  })
 }

@@ -185,6 +185,16 @@ fn many_catch_alls_and_a_deep_payload() -> Bool {
     and plan_for(older, only_end).convert(value) == Value.case_of("other")
 }
 
+// Half of the old cases become one new case, and the rest are merged in twos.
+fn many_merges() -> Bool {
+  older = List.filled_by(size, at => Case { name: "a{at}" })
+    + List.filled_by(size, at => Case { name: "b{at}" })
+  one = Case { name: "a", aliases: List.filled_by(size, at => "a{at}") }
+  twos = List.filled_by(size / 2, at => Case { name: "b{2 * at}", aliases: ["b{2 * at + 1}"] })
+  plan = plan_for(Schema.new(:variant(older)), Schema.new(:variant(twos + [one])))
+  plan.changes().count(change => change.action is :merge_cases(_, _)) == 1 + size / 2
+}
+
 fn run<E>(name: Str, passes: fn() -> Bool fails E) {
   start = Clock.monotonic()
   if not passes() { panic("a large case gave the wrong answer") }
@@ -205,4 +215,5 @@ fn main() {
   run("a long circle of marks", long_circle_of_marks)
   run("many caught cases", many_caught_cases)
   run("many catch-alls, and a deep payload that's discarded", many_catch_alls_and_a_deep_payload)
+  run("many merges", many_merges)
 }

@@ -297,7 +297,10 @@ fn Reader.read(edit self, old_type: Type, new_type: Type, value: Value, path: Li
         .filter(case => case.name == target.name or target.aliases.has(case.name))
         .filter(case => @older.has_values(case.payload))
 
-      if merged.size > 1 { @losses.push(:merge_cases(merged.map(case => case.name), target.name)) }
+      if merged.size > 1 {
+        @losses.push(:merge_cases(merged.map(case => case.name), target.name))
+      }
+
       Value.case_of(
         target.name,
         @read(source.payload, target.payload, payload, path + [:case(name)]),

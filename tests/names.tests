@@ -1,6 +1,7 @@
 // Checks how names are written into text: places, paths, values, changes, reasons and refusals.
 
-import evolution { Change, Definition, Field, Plan, Schema, Type, check }
+import evolution { Case, Change, Definition, Field, Plan, Schema, Type, Value, check, path_text }
+import random { Rng }
 
 const int8: Type = :primitive(:int8)
 const with_x: Type = :record([Field { name: "x", type: int8 }])
@@ -50,4 +51,154 @@ test "a name is quoted in an example's value and in its path" {
     and example.path == [:field("a.b")]
     and "{example}"
       == `{"a.b": -9223372036854775808} breaks at $."a.b": int64 can't be read as int8`
+}
+
+fn variant(name: Str, payload: Type) -> Type { :variant([Case { name, payload }]) }
+
+// Each change on a line of its own, or else the example.
+fn verdict(older: Type, newer: Type) -> List<Text> {
+  match check(Schema.new(older), Schema.new(newer)) {
+    :compatible(plan) => plan.changes().map(change => "{change}")
+    :breaking(example) => ["{example}"]
+  }
+}
+
+fn refusal(root: Type, definitions: [Definition] = []) -> Text {
+  _ = Schema.new(root, definitions) catch malformed { return "{malformed}" }
+  panic("expected a refusal")
+}
+
+fn complaint(type: Type, value: Value) -> Text {
+  schema = Schema.new(type)
+  schema.validate(value) catch invalid { return "{invalid}" }
+  panic("expected an invalid value")
+}
+
+fn values_naming(a: Text) -> List<Text> {
+  (field, case) = (Value.record_of([(a, :int(1))]), Value.case_of(a, :int(1)))
+  repeated = "{Value.record_of([(a, field), (a, field)])}" catch duplicate { "{duplicate}" }
+  [
+    "{field} {case} {Value.case_of(a)}",
+    path_text([:field(a), :item(0), :case(a)]),
+    repeated,
+    complaint(record(a, int8), Value.record_of([])),
+    complaint(empty, field),
+    complaint(:variant([]), case),
+    complaint(record(a, variant(a, empty)), Value.record_of([(a, case)])),
+  ]
+}
+
+fn verdicts_naming(a: Text, b: Text) -> List<Text> {
+  (field, case) = (Field { name: a, type: int8 }, Case { name: a })
+  defaulted = Field { name: b, type: variant(a, empty), default: Value.case_of(a) }
+  both: Type = :variant([case, Case { name: b }])
+  [
+    verdict(record(b, int8), :record([Field { ..field, aliases: [b] }])),
+    verdict(record(a, int8), :record([defaulted])),
+    verdict(int8, :record([Field { ..field, is_wrapper: true }, defaulted])),
+    verdict(int8, :variant([Case { name: a, payload: int8, is_wrapper: true }])),
+    verdict(both, :variant([Case { ..case, aliases: [b] }])),
+    verdict(both, :variant([Case { ..case, is_catch_all: true }])),
+    verdict(record(a, :list(variant(b, with_x))), record(a, :list(variant(b, empty)))),
+    lines_of(defined_as(a, with_x), defined_as(b, empty)),
+    verdict(record(a, variant(b, int8)), record(a, variant(b, empty))),
+    verdict(empty, :record([field])),
+    verdict(
+      :record([field, Field { name: b, type: int8 }]),
+      :record([Field { ..field, aliases: [b] }]),
+    ),
+    verdict(both, variant(b, empty)),
+  ].flat_map(lines => lines)
+}
+
+fn refusals_naming(a: Text, b: Text) -> List<Text> {
+  (field, marked) = (Field { name: a, type: int8 }, Field { name: a, type: int8, is_wrapper: true })
+  catch_all = Case { name: a, is_catch_all: true }
+  [
+    refusal(int8, [Definition { name: a, type: int8 }, Definition { name: a, type: int8 }]),
+    refusal(record(a, :named(b))),
+    refusal(int8, [Definition { name: a, type: :named(b) }]),
+    refusal(int8, [Definition { name: a, type: :named(a) }]),
+    refusal(int8, [Definition { name: a, type: :wrapper_list(:named(a)) }]),
+    refusal(variant(b, :record([field, field]))),
+    refusal(:record([field, Field { name: b, type: int8, aliases: [a] }])),
+    refusal(:record([Field { name: a, type: record(b, int8), default: Value.record_of([]) }])),
+    refusal(:record([marked, Field { ..marked, name: b }])),
+    refusal(:record([Field { ..marked, default: :int(0) }])),
+    refusal(:variant([catch_all, Case { ..catch_all, name: b }])),
+    refusal(:variant([Case { ..catch_all, payload: int8 }])),
+  ]
+}
+
+// One of each kind of text that a name is written into, with this name in each position.
+fn texts_naming(name: Text) -> List<Text> {
+  other = "another_name_that_is_never_drawn"
+  values_naming(name)
+    + verdicts_naming(name, other)
+    + verdicts_naming(other, name)
+    + refusals_naming(name, other)
+    + refusals_naming(other, name)
+}
+
+fn expect_written_safely(name: Text) {
+  is_plain = not name.is_empty()
+    and name.bytes.all(byte => byte is 'a'..='z' | 'A'..='Z' | '0'..='9' | '_' | '-')
+
+  written = if is_plain { name } else { "{Value.text(name)}" }
+  texts = texts_naming(name)
+  expect texts == texts_naming("NAME").map(text => text.replace("NAME", written))
+  expect not texts.any(text => text.has('\n') or text.has('\r'))
+}
+
+// A longer name could be cut short, where a default is abbreviated.
+type ShortName = Text where it.size <= 12
+
+test "wherever a name is written, it's plain or else quoted as a text value" (name: ShortName) {
+  expect_written_safely(name)
+}
+
+const awkward_names: List<Text> = [
+  "a",
+  "b",
+  "",
+  "$",
+  "$.a",
+  "a.b",
+  "a:b",
+  "a[]",
+  `"a.b"`,
+  `a"."b`,
+  `a\nb`,
+  "a\nb",
+  "é",
+]
+
+test "so are the awkward names" { expect_written_safely(each(awkward_names)) }
+
+test "a name of one ASCII character is quoted unless it's a letter, a digit, _ or -" {
+  names = List.filled_by(128, code => "{Char(u8(code))}")
+  expect names.filter(name => "{Value.case_of(name)}" == name).join("")
+    == "-0123456789ABCDEFGHIJKLMNOPQRSTUVWXYZ_abcdefghijklmnopqrstuvwxyz"
+}
+
+fn awkward_type(edit rng: Rng, depth: Int) -> Type {
+  if depth == 0 { return int8 }
+  match rng.below(3) {
+    0 => :list(awkward_type(edit rng, depth - 1))
+    1 => :record(awkward_names.map(name => Field { name, type: awkward_type(edit rng, depth - 1) }))
+    else =>
+      :variant(awkward_names.map(name => Case { name, payload: awkward_type(edit rng, depth - 1) }))
+  }
+}
+
+test "no two types in a schema have the same place" (seed: u64) {
+  var rng = random.new(seed)
+  definitions = awkward_names.map(name => Definition { name, type: awkward_type(edit rng, 1) })
+  uses = awkward_names.map(name => Field { name: "use {name}", type: :named(name) })
+  fields = awkward_names.map(name => Field { name, type: awkward_type(edit rng, 2) })
+  schema = Schema.new(:record(fields + uses), definitions)
+
+  // A schema's plan for itself has one step for each of its types.
+  places = plan_for(schema, schema).steps.map((pair, _) => schema.place(pair.older))
+  expect Set.of(places).size == places.size
 }

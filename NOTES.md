@@ -1,7 +1,9 @@
 # Notes
 
 ## Open questions about the spec
-None.
+- Should a quoted name escape Unicode's other line separators (U+0085, U+2028 and U+2029)? A name is
+  escaped as a text value is, and a text value has those as they are. So rule 16 takes a line to end
+  at an ASCII line break, and a viewer that breaks at those too could show a change on two lines.
 
 ## Rules that must always hold
 1. If I get a plan, it converts every valid old value, and what comes out is valid under the new
@@ -20,10 +22,13 @@ None.
 10. Every promise about plans, examples and ending covers schemas with marks too.
 11. A case that the new variant answers to is never caught. Trouble in its payload still breaks.
 12. No case is caught without being listed.
-13. Schemas with no catch-all get the same answers as before there were catch-alls.
+13. Schemas with no catch-all get the same answers as before there were catch-alls, except that
+    merges are listed and names that aren't plain are quoted.
 14. A catch-all never swallows a whole variant, and never changes a plan that works without it.
 15. If a plan lists no drop, catch or merge, two different old values never become the same new one.
     All NaNs count as one value.
+16. Two types written at different spots in a schema never have the same place, and a change prints
+    as one line.
 
 ## Other rules
 - Primitives are compared by type and not by value: `int32` to `int8` breaks even for data that

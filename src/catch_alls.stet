@@ -4,6 +4,7 @@
 import ./description { MalformedSchema, Type }
 import ./graph { Node, TypeId }
 import ./resolve { Origin, parents_come_first, place_of }
+import ./spelling { spelled }
 
 pub spec fn has_one_catch_all_at_most(type: Type) -> Bool {
   :variant(cases) = type else return true
@@ -70,7 +71,7 @@ pub fn refuse_catch_all_payloads(nodes: [Node], catch_alls: Map<TypeId, Text>, o
   for id, node in nodes {
     name = catch_alls.get(id) else continue
     if not carries_nothing(nodes, node, name) {
-      place = "{place_of(origins, origins[id])}:{name}"
+      place = "{place_of(origins, origins[id])}:{spelled(name)}"
       fail MalformedSchema { place, fault: :catch_all_payload }
     }
   }

@@ -5,6 +5,7 @@ import ./plan { Plan }
 import ./primitive { Primitive }
 import ./rules { Pair }
 import ./schema { Schema }
+import ./spelling { spelled }
 import ./step { CaseStep, FieldStep, Step }
 import ./value { Value }
 
@@ -28,15 +29,16 @@ Change is Shown {
     place = if @old_place == @new_place { @new_place } else { "{@old_place} -> {@new_place}" }
     summary = match @action {
       :widen(narrow, wide) => "widen {narrow.name} to {wide.name}"
-      :rename_field(older, newer) => "rename field {older} to {newer}"
-      :add_field(name, default) => "add field {name} = {default.abbreviated(100)}"
-      :drop_field(name) => "drop field {name}"
-      :rename_case(older, newer) => "rename case {older} to {newer}"
-      :catch_case(older, catch_all) => "catch case {older} as {catch_all}"
-      :merge_cases(older, newer) => "merge cases {older.join(", ")} into {newer}"
+      :rename_field(older, newer) => "rename field {spelled(older)} to {spelled(newer)}"
+      :add_field(name, default) => "add field {spelled(name)} = {default.abbreviated(100)}"
+      :drop_field(name) => "drop field {spelled(name)}"
+      :rename_case(older, newer) => "rename case {spelled(older)} to {spelled(newer)}"
+      :catch_case(older, catch_all) => "catch case {spelled(older)} as {spelled(catch_all)}"
+      :merge_cases(older, newer) =>
+        "merge cases {older.map(name => spelled(name)).join(", ")} into {spelled(newer)}"
       :wrap(:list) => "wrap in a list"
-      :wrap(:field(name)) => "wrap in field {name}"
-      :wrap(:case(name)) => "wrap in case {name}"
+      :wrap(:field(name)) => "wrap in field {spelled(name)}"
+      :wrap(:case(name)) => "wrap in case {spelled(name)}"
     }
 
     "{place}: {summary}"

@@ -2,6 +2,7 @@
 
 import ./graph { InvalidValue }
 import ./primitive { Primitive }
+import ./spelling { spelled }
 import ./value { Value }
 
 pub type Type =
@@ -60,15 +61,17 @@ MalformedSchema is Shown {
   fn text(self) -> Text {
     fault = match @fault {
       :duplicate_type => "two types have this name"
-      :unknown_type(name) => "no type is named {name}"
+      :unknown_type(name) => "no type is named {spelled(name)}"
       :circular_name => "this name only leads to other names, in a circle"
-      :duplicate_name(name) => "two fields or cases are named {name}"
-      :ambiguous_alias(alias) => "two fields or cases answer to {alias}"
+      :duplicate_name(name) => "two fields or cases are named {spelled(name)}"
+      :ambiguous_alias(alias) => "two fields or cases answer to {spelled(alias)}"
       :invalid_default(invalid) => "the default isn't valid: {invalid}"
-      :two_marks(first, second) => "both {first} and {second} are marked as the wrapper"
+      :two_marks(first, second) =>
+        "both {spelled(first)} and {spelled(second)} are marked as the wrapper"
       :marked_default => "a field that's marked as the wrapper can't have a default"
       :circular_marks => "its marks lead back to it, so it would wrap a value forever"
-      :two_catch_alls(first, second) => "both {first} and {second} are declared the catch-all"
+      :two_catch_alls(first, second) =>
+        "both {spelled(first)} and {spelled(second)} are declared the catch-all"
       :catch_all_payload => "a catch-all's payload has to be the empty record"
     }
 

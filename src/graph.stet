@@ -2,6 +2,7 @@
 // other by position. This module says what it means for a value to be valid, and tests that.
 
 import ./primitive { Primitive }
+import ./spelling { spelled }
 import ./value { Part, Value, path_text, weight_of_record }
 
 pub type TypeId = Size
@@ -72,9 +73,9 @@ InvalidValue is Shown {
   fn text(self) -> Text {
     flaw = match @flaw {
       :expected(kind) => "expected a value of type {kind}"
-      :missing_field(name) => "the field {name} is missing"
-      :unknown_field(name) => "the type has no field {name}"
-      :unknown_case(name) => "the type has no case {name}"
+      :missing_field(name) => "the field {spelled(name)} is missing"
+      :unknown_field(name) => "the type has no field {spelled(name)}"
+      :unknown_case(name) => "the type has no case {spelled(name)}"
     }
 
     "at {path_text(@path)}, {flaw}"

@@ -4,6 +4,7 @@
 import ./description { MalformedSchema, Type }
 import ./graph { Node, TypeId }
 import ./resolve { Origin, parents_come_first, place_of }
+import ./spelling { spelled }
 
 // Where a wrapper puts an old value: in a list of one item, or in this field or case.
 pub type Mark = list | field(Text) | case(Text)
@@ -69,7 +70,7 @@ pub fn find_mark(type: Type, id: TypeId, origins: [Origin]) -> Mark? fails Malfo
         if not field.is_wrapper { continue }
         note_mark(edit marked, field.name, id, origins)
         if field.default is not none {
-          place = "{place_of(origins, origins[id])}.{field.name}"
+          place = "{place_of(origins, origins[id])}.{spelled(field.name)}"
           fail MalformedSchema { place, fault: :marked_default }
         }
       }

@@ -10,6 +10,7 @@ import ./graph { Cases, FieldNode, Node, TypeId, aliases_are_not_names, is_close
 import ./marks { Mark, are_marks_of, find_mark, is_mark_of }
 import ./members { Names, added_members_are_apart, are_apart, case_members, field_members }
 import ./names { definition_of, name_means_its_definition, shape_named, followed, synonym_count }
+import ./spelling { spelled }
 import ./well_formed { are_sound, are_well_formed, covers_definitions, is_sound, is_well_formed }
 
 // Where a type was written: at the top of a description, or inside an earlier type.
@@ -153,7 +154,7 @@ fn number_definitions(take definitions: List<Definition>) -> Numbering {
 
     Definition { name, type } = take definition
     if named.has(name) or synonyms.has(name) {
-      fail MalformedSchema { place: name, fault: :duplicate_type }
+      fail MalformedSchema { place: spelled(name), fault: :duplicate_type }
     }
 
     proof name_means_its_definition(written, name)
@@ -161,7 +162,7 @@ fn number_definitions(take definitions: List<Definition>) -> Numbering {
       synonyms[name] = other
     } else {
       named[name] = origins.size
-      origins.push(Origin { parent: none, label: name })
+      origins.push(Origin { parent: none, label: spelled(name) })
       waiting.push_back(type)
     }
   }
@@ -226,13 +227,15 @@ fn follow_synonyms(
       return
     }
 
-    next = synonyms.get(name)
-      else fail MalformedSchema { place: chain.last() else start, fault: :unknown_type(name) }
+    next = synonyms.get(name) else fail MalformedSchema {
+      place: spelled(chain.last() else start),
+      fault: :unknown_type(name),
+    }
 
     chain.push(replace(edit name, next))
   }
 
-  fail MalformedSchema { place: start, fault: :circular_name }
+  fail MalformedSchema { place: spelled(start), fault: :circular_name }
 }
 
 spec fn Numbering.work_left(self) -> Int { @waiting.items().sum(type => type.weight()) }
@@ -326,7 +329,7 @@ fn Numbering.fields_of(edit self, take fields: List<Field>, id: TypeId) -> Map<T
     Field { name, type, default, aliases, .. } = take field
     prove not nodes.has(name)
     nodes[name] = FieldNode {
-      type: @id_of(type, Origin { parent: id, label: ".{name}" }),
+      type: @id_of(type, Origin { parent: id, label: ".{spelled(name)}" }),
       aliases: names.add_aliases(name, aliases, @origins, proof_only(at)),
       default,
     }
@@ -367,7 +370,7 @@ fn Numbering.cases_of(edit self, take cases: List<Case>, id: TypeId) -> Cases {
     Case { name, payload, aliases, .. } = take case
     prove every earlier in 0..at { payloads.key_at(earlier) == members[earlier].name }
     _ = names.add_aliases(name, aliases, @origins, proof_only(at))
-    payloads[name] = @id_of(payload, Origin { parent: id, label: ":{name}" })
+    payloads[name] = @id_of(payload, Origin { parent: id, label: ":{spelled(name)}" })
   }
 
   proof added_members_are_apart(names)

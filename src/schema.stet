@@ -11,6 +11,7 @@ import ./marks { Mark, are_marks_of, is_mark_of }
 import ./meaning { graph_has_same_values, is_value_of }
 import ./resolve { Origin, Resolved, parents_come_first, place_of, resolve }
 import ./samples { Sample, are_samples, find_samples, valid_value_has_sample }
+import ./spelling { spelled }
 import ./value { Value }
 import ./well_formed { is_well_formed, only_faults_in_the_graph_are_left }
 
@@ -90,7 +91,7 @@ fn refuse_invalid_defaults(nodes: [Node], origins: [Origin]) fails MalformedSche
     for name, field in fields {
       default = field.default else continue
       if find_invalid(nodes, field.type, default) is some(invalid) {
-        place = "{place_of(origins, origins[id])}.{name}"
+        place = "{place_of(origins, origins[id])}.{spelled(name)}"
         fail MalformedSchema { place, fault: :invalid_default(invalid) }
       }
     }

@@ -5,6 +5,7 @@ import ./marks { Mark }
 import ./primitive { Primitive }
 import ./rules { Comparison, Pair, sources_of, target_of }
 import ./schema { marked_field_has_no_default }
+import ./spelling { spelled }
 import ./value { Value }
 import ./wrap { WrapStep, find_inner_pair, has_shared_case, is_wrap_step }
 
@@ -42,10 +43,12 @@ Reason is Shown {
       :different_types(older, newer) => "{older} can't be read as {newer}"
       :widening_not_permitted(older, newer) =>
         "widening {older.name} to {newer.name} isn't permitted"
-      :no_default(name) => "the new field {name} has no default"
-      :ambiguous_field(name, sources) =>
-        "the new field {name} could come from {sources.join(" or ")}"
-      :removed_case(name) => "the new type has no case for {name}"
+      :no_default(name) => "the new field {spelled(name)} has no default"
+      :ambiguous_field(name, sources) => {
+        choices = sources.map(source => spelled(source)).join(" or ")
+        "the new field {spelled(name)} could come from {choices}"
+      }
+      :removed_case(name) => "the new type has no case for {spelled(name)}"
     }
   }
 }

@@ -2,6 +2,7 @@
 
 import codec
 import json
+import ./spelling { spelled }
 
 // Children are Frozen, so a value can share its parts. The smallest value of a schema with n types
 // can have 2^n leaves, and sharing is what lets the checker return one as an example.
@@ -21,7 +22,7 @@ pub fn Value.list_of(take items: List<Value>) -> Value { :list(Frozen.of(items))
 pub data DuplicateField { name: Text }
 
 DuplicateField is Shown {
-  fn text(self) -> Text { "a record has two fields named {@name}" }
+  fn text(self) -> Text { "a record has two fields named {spelled(@name)}" }
 }
 
 // The order of the fields doesn't matter.
@@ -87,9 +88,9 @@ fn pieces_of(value: Value) -> List<Piece> {
     :text(text) => [:literal(json.quote(text))]
     :bytes(bytes) => [:literal("<{codec.hex(bytes)}>")]
     :list(items) => bracketed("[", items.map(item => ("", item)), "]")
-    :record(fields) => bracketed("\{", fields.map((name, item) => ("{name}: ", item)), "}")
-    :case(name, :record(fields)) if fields.is_empty() => [:literal(name)]
-    :case(name, payload) => bracketed("{name}(", [("", payload.value)], ")")
+    :record(fields) => bracketed("\{", fields.map((name, item) => ("{spelled(name)}: ", item)), "}")
+    :case(name, :record(fields)) if fields.is_empty() => [:literal(spelled(name))]
+    :case(name, payload) => bracketed("{spelled(name)}(", [("", payload.value)], ")")
   }
 }
 
@@ -110,8 +111,8 @@ Part is Shown {
   fn text(self) -> Text {
     match self {
       :item(index) => "[{index}]"
-      :field(name) => ".{name}"
-      :case(name) => ":{name}"
+      :field(name) => ".{spelled(name)}"
+      :case(name) => ":{spelled(name)}"
     }
   }
 }

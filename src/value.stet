@@ -56,6 +56,9 @@ pub fn Value.case_of(take name: Text, take payload: Value = :record(Frozen.of(Ma
   :case(name, Frozen.of(payload))
 }
 
+// Says whether two values are equal.
+pub fn Value.equals(self, other: Value) -> Bool { self == other }
+
 Value is Shown {
   fn text(self) -> Text { @abbreviated(Int.max_value()) }
 }

@@ -40,8 +40,9 @@ test "a path leads to a part of a value, or to nothing" {
 }
 
 test "records are equal whatever the order of their fields" {
-  expect Value.record_of([("a", :int(1)), ("b", :int(2))])
-    == Value.record_of([("b", :int(2)), ("a", :int(1))])
+  record = Value.record_of([("a", :int(1)), ("b", :int(2))])
+  reordered = Value.record_of([("b", :int(2)), ("a", :int(1))])
+  expect record == reordered and record.equals(reordered)
 }
 
 test "a record that names a field twice is refused, even if the two agree" {
@@ -50,3 +51,17 @@ test "a record that names a field twice is refused, even if the two agree" {
 }
 
 expect "{DuplicateField { name: "a" }}" == "a record has two fields named a"
+
+fn nested(depth: Int, end: Int) -> Value {
+  var value: Value = :int(end)
+  for _ in 0..depth {
+    value = Value.case_of("link", Value.record_of([("rest", value), ("item", :int(1))]))
+  }
+
+  value
+}
+
+test "values that are deeper than the call stack are compared" {
+  value = nested(1_000_000, 7)
+  expect value.equals(nested(1_000_000, 7)) and not value.equals(nested(1_000_000, 8))
+}

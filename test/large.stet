@@ -195,6 +195,26 @@ fn many_merges() -> Bool {
   plan.changes().count(change => change.action is :merge_cases(_, _)) == 1 + size / 2
 }
 
+fn chain_schema(end: Type) -> Schema {
+  cases: List<Case> = [
+    Case { name: "end", payload: end },
+    Case { name: "next", payload: :named("Chain") },
+  ]
+  Schema.new(:named("Chain"), [Definition { name: "Chain", type: :variant(cases) }])
+}
+
+fn million_nexts_around(end: Int) -> Value {
+  var value = Value.case_of("end", :int(end))
+  for _ in 0..1_000_000 { value = Value.case_of("next", value) }
+  value
+}
+
+fn deep_comparison() -> Bool {
+  value = million_nexts_around(7)
+  output = plan_for(chain_schema(small), chain_schema(large)).convert(value)
+  value.equals(output) and not value.equals(million_nexts_around(8))
+}
+
 fn run<E>(name: Str, passes: fn() -> Bool fails E) {
   start = Clock.monotonic()
   if not passes() { panic("a large case gave the wrong answer") }
@@ -216,4 +236,5 @@ fn main() {
   run("many caught cases", many_caught_cases)
   run("many catch-alls, and a deep payload that's discarded", many_catch_alls_and_a_deep_payload)
   run("many merges", many_merges)
+  run("comparing a deep value with its conversion", deep_comparison)
 }

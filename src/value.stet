@@ -57,7 +57,13 @@ pub fn Value.case_of(take name: Text, take payload: Value = :record(Frozen.of(Ma
 }
 
 // Says whether two values are equal.
-pub fn Value.equals(self, other: Value) -> Bool { self == other }
+pub fn Value.equals(self, other: Value) -> Bool {
+  claim result == (self == other)
+  claim terminates
+  claim never panics
+
+  self == other
+}
 
 Value is Shown {
   fn text(self) -> Text { @abbreviated(Int.max_value()) }

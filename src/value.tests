@@ -52,6 +52,62 @@ test "a record that names a field twice is refused, even if the two agree" {
 
 expect "{DuplicateField { name: "a" }}" == "a record has two fields named a"
 
+// Each kind of value, in pairs that differ in just one way, or only look as if they do.
+fn lookalikes() -> List<Value> {
+  (one, two) = (Value.int(1), Value.int(2))
+  [
+    one,
+    two,
+    :bool(true),
+    :bool(false),
+    :text("a"),
+    :text("b"),
+    :bytes(['a']),
+    :bytes([]),
+    :float32(1.0),
+    :float32(0.0),
+    :float32(-0.0),
+    :float32(F32.nan()),
+    :float64(1.0),
+    :float64(0.0),
+    :float64(-0.0),
+    :float64(F64.nan()),
+    Value.list_of([]),
+    Value.list_of([one]),
+    Value.list_of([one, two]),
+    Value.list_of([two, one]),
+    Value.record_of([]),
+    Value.record_of([("a", one)]),
+    Value.record_of([("b", one)]),
+    Value.record_of([("a", one), ("b", two)]),
+    Value.record_of([("b", two), ("a", one)]),
+    Value.record_of([("b", one), ("a", two)]),
+    Value.case_of("a"),
+    Value.case_of("b"),
+    Value.case_of("a", one),
+  ]
+}
+
+fn inside_each_kind(value: Value) -> List<Value> {
+  [
+    value,
+    Value.list_of([value, :int(0)]),
+    Value.record_of([("a", :int(0)), ("b", value)]),
+    Value.case_of("a", value),
+  ]
+}
+
+test "equals agrees with == on values that are nearly the same" {
+  values = lookalikes().flat_map(inside_each_kind)
+  for a in values {
+    for b in values { expect a.equals(b) == (a == b) }
+  }
+}
+
+test "equals agrees with == on any values" (a: Value, b: Value) {
+  expect a.equals(b) == (a == b) and a.equals(a) == (a == a)
+}
+
 fn nested(depth: Int, end: Int) -> Value {
   var value: Value = :int(end)
   for _ in 0..depth {

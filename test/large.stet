@@ -215,6 +215,22 @@ fn deep_comparison() -> Bool {
   value.equals(output) and not value.equals(million_nexts_around(8))
 }
 
+// A thousand abbreviations give this text, and take under a second in all.
+fn is_cut_quickly(value: Value, max_size: Int, expected: Str) -> Bool {
+  start = Clock.monotonic()
+  for _ in 0..1000 {
+    if value.abbreviated(max_size) != expected or Clock.monotonic() - start >= 1s { return false }
+  }
+
+  true
+}
+
+fn abbreviations() -> Bool {
+  numbers = Value.list_of(List.filled_by(10_000_000, at => Value.int(at)))
+  is_cut_quickly(numbers, 20, "[0, 1, 2, 3, 4, 5, 6...")
+    and is_cut_quickly(:text("a".repeat(100_000_000)), 5, `"aaaa...`)
+}
+
 fn run<E>(name: Str, passes: fn() -> Bool fails E) {
   start = Clock.monotonic()
   if not passes() { panic("a large case gave the wrong answer") }
@@ -237,4 +253,5 @@ fn main() {
   run("many catch-alls, and a deep payload that's discarded", many_catch_alls_and_a_deep_payload)
   run("many merges", many_merges)
   run("comparing a deep value with its conversion", deep_comparison)
+  run("abbreviating a long list and a long text", abbreviations)
 }

@@ -29,6 +29,48 @@ test "an abbreviation is as much of the whole text as fits" (value: Value) {
   }
 }
 
+// A plain and recursive way to write a value out.
+fn written(value: Value) -> Text {
+  match value {
+    :bool(flag) => "{flag}"
+    :int(number) => "{number}"
+    :float32(number) => "{number}"
+    :float64(number) => "{number}"
+    :text(text) => json.quote(text)
+    :bytes(bytes) => "<{codec.hex(bytes)}>"
+    :list(items) => "[{items.map(written).join(", ")}]"
+    :record(fields) =>
+      "\{{fields.map((name, item) => "{spelled(name)}: {written(item)}").join(", ")}}"
+    :case(name, :record(fields)) if fields.is_empty() => spelled(name)
+    :case(name, payload) => "{spelled(name)}({written(payload)})"
+  }
+}
+
+test "a value is written as the plain writer would" (value: Value) {
+  expect "{value}" == written(value)
+}
+
+test "a text, a name or bytes can be cut at any point" {
+  // A name may only turn out not to be plain after the cut.
+  text = each("", "abcdefghij", "abcdefghi.", "aé€😀😀€éa", "😀😀😀", "\"\n\u{1}\\😀\"")
+  values: List<Value> = [
+    :text(text),
+    :bytes(copy text.bytes),
+    Value.case_of(text),
+    Value.case_of(text, :text(text)),
+    Value.record_of([(text, :int(1)), ("b", :text(text))]),
+  ]
+
+  for value in values.flat_map(inside_each_kind) {
+    whole = written(value)
+    for max_size in 0..whole.size {
+      expect value.abbreviated(max_size) == "{whole.first_bytes(max_size)}..."
+    }
+
+    expect value.abbreviated(whole.size) == whole and value.abbreviated(Int.min_value()) == "..."
+  }
+}
+
 test "a path leads to a part of a value, or to nothing" {
   path: List<Part> = [:field("bag"), :item(1), :case("gold")]
   expect path_text(path) == "$.bag[1]:gold"

@@ -231,6 +231,42 @@ fn abbreviations() -> Bool {
     and is_cut_quickly(:text("a".repeat(100_000_000)), 5, `"aaaa...`)
 }
 
+// One value for each way to be large. Whatever the count, their texts start in the same way.
+fn values_of_size(count: Int) -> List<Value> {
+  var deep: Value = :int(0)
+  for _ in 0..count { deep = Value.list_of([deep]) }
+  [
+    deep,
+    Value.list_of(List.filled(count, Value.case_of("a"))),
+    Value.record_of(List.filled_by(count, at => ("f{at}", Value.int(at)))),
+    :text("a".repeat(100 * count)),
+    :text("é\n".repeat(100 * count)),
+    :bytes(List.filled(100 * count, u8(7))),
+  ]
+}
+
+fn in_each_position(value: Value) -> List<Value> {
+  [
+    value,
+    Value.list_of([:int(0), value, value]),
+    Value.record_of([("a", value), ("b", value)]),
+    Value.case_of("a", value),
+  ]
+}
+
+fn abbreviations_of_every_kind() -> Bool {
+  models = values_of_size(200).flat_map(in_each_position)
+  for at, value in values_of_size(size).flat_map(in_each_position) {
+    for max_size in [0, 5, 100] {
+      if not is_cut_quickly(value, max_size, "{models[at]}".first_bytes(max_size) + "...") {
+        return false
+      }
+    }
+  }
+
+  true
+}
+
 fn run<E>(name: Str, passes: fn() -> Bool fails E) {
   start = Clock.monotonic()
   if not passes() { panic("a large case gave the wrong answer") }
@@ -254,4 +290,5 @@ fn main() {
   run("many merges", many_merges)
   run("comparing a deep value with its conversion", deep_comparison)
   run("abbreviating a long list and a long text", abbreviations)
+  run("abbreviating every kind of large value", abbreviations_of_every_kind)
 }

@@ -2,7 +2,7 @@
 
 import codec
 import json
-import ./spelling { spelled }
+import ./spelling { is_plain, spelled }
 
 // Children are Frozen, so a value can share its parts. The smallest value of a schema with n types
 // can have 2^n leaves, and sharing is what lets the checker return one as an example.
@@ -116,17 +116,19 @@ Value is Shown {
   fn text(self) -> Text { @abbreviated(Int.max_value()) }
 }
 
-type Piece = literal(Text) | value(Value)
+// What's still to be written. A value is borrowed, and a list or a record goes on from the child at
+// that position, so that nothing past the limit is copied or visited.
+type Piece = literal(Text) | value(read Value, Size)
 
 // Writes the value out, or if that takes more than max_size bytes, as much as fits and then "...".
 pub fn Value.abbreviated(self, max_size: Int) -> Text {
   claim result.size <= max(max_size, 0) + "...".size
 
-  var out = "", pending: List<Piece> = [:value(self)]
+  var out = "", pending: List<Piece> = [:value(self, 0)]
   while pending.pop() is some(piece) {
     match piece {
       :literal(text) => out.add(text)
-      :value(value) => pending.append(pieces_of(value).reversed())
+      :value(value, at) => pending.append(pieces_of(value, at, max(max_size, 0)).reversed())
     }
 
     if out.size > max_size { return out.first_bytes(max_size) + "..." }
@@ -135,30 +137,44 @@ pub fn Value.abbreviated(self, max_size: Int) -> Text {
   out
 }
 
-fn pieces_of(value: Value) -> List<Piece> {
+// A piece may be cut short, but only after its first max_size bytes.
+fn pieces_of(value: Value, at: Size, max_size: Int) -> List<Piece> {
   match value {
     :bool(flag) => [:literal("{flag}")]
     :int(number) => [:literal("{number}")]
     :float32(number) => [:literal("{number}")]
     :float64(number) => [:literal("{number}")]
-    :text(text) => [:literal(json.quote(text))]
-    :bytes(bytes) => [:literal("<{codec.hex(bytes)}>")]
-    :list(items) => bracketed("[", items.map(item => ("", item)), "]")
-    :record(fields) => bracketed("\{", fields.map((name, item) => ("{spelled(name)}: ", item)), "}")
-    :case(name, :record(fields)) if fields.is_empty() => [:literal(spelled(name))]
-    :case(name, payload) => bracketed("{spelled(name)}(", [("", payload.value)], ")")
+    :text(text) => [:literal(json.quote(start_of(text, max_size)))]
+    :bytes(bytes) => [:literal("<{codec.hex(bytes.first_items(max_size))}>")]
+    :list(items) => {
+      item = items.get(at) else return [:literal(if at == 0 { "[]" } else { "]" })]
+      [:literal(if at == 0 { "[" } else { ", " }), :value(item, 0), :value(value, at + 1)]
+    }
+    :record(fields) => {
+      if at == fields.size {
+        return [:literal(if at == 0 { "\{}" } else { "}" })]
+      }
+
+      label = "{if at == 0 { "\{" } else { ", " }}{spelled_start(fields.key_at(at), max_size)}: "
+      [:literal(label), :value(fields.value_at(at), 0), :value(value, at + 1)]
+    }
+    :case(name, :record(fields)) if fields.is_empty() => [:literal(spelled_start(name, max_size))]
+    :case(name, payload) => [
+      :literal("{spelled_start(name, max_size)}("),
+      :value(payload.value, 0),
+      :literal(")"),
+    ]
   }
 }
 
-fn bracketed(open: Str, items: [(Text, Value)], close: Str) -> List<Piece> {
-  var pieces: List<Piece> = [:literal(open)]
-  for at, (label, item) in items {
-    pieces.push(:literal(if at == 0 { label } else { ", {label}" }))
-    pieces.push(:value(item))
-  }
-
-  pieces + [:literal(close)]
+// It's the whole name that says whether its start is quoted.
+fn spelled_start(name: Str, max_size: Int) -> Text {
+  start = start_of(name, max_size)
+  if is_plain(name) { start } else { json.quote(start) }
 }
+
+// The whole text, or more than max_size bytes of it. A character takes up to four.
+fn start_of(text: Str, max_size: Int) -> Str { text.first_bytes(min(max_size, text.size) + 4) }
 
 // One step of a path, from a value to one of its children.
 pub type Part = item(Int) | field(Text) | case(Text)

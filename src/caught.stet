@@ -66,7 +66,6 @@ pub proof fn plan_survives_catch_alls(plan: Plan, catching: Comparison) {
 
   prove every pair, step in plan.steps { is_step(catching, pair, step) } by {
     prove is_step(plan.comparison, pair, step)
-    prove plan.comparison.inner_pair(pair) == catching.inner_pair(pair)
   }
 }
 

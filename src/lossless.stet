@@ -49,7 +49,6 @@ pub proof fn different_values_stay_different(
   }
 
   if (every change in changes_of(plan) { is_harmless(change.action) }) and are_same(new_a, new_b) {
-    prove every _, step in plan.steps { does_no_harm(plan.comparison.older, step) }
     same_readings_have_same_source(plan, plan.root(), a, b, new_a, new_b)
   }
 }
@@ -89,18 +88,17 @@ proof fn same_readings_have_same_source(
   weight_of_record(new_a)
   match (step, a, b, new_a, new_b) {
     (:widen(source, target), _, _, _, _) => {
+      // The widening is listed, so it isn't to a float, and any other keeps values apart.
       prove does(older, step, :widen(source, target))
       widening_merges_nothing(source, target, a, b)
     }
     (:wrap(wrap), _, _, _, _) => {
-      prove refers_to(step, wrap.inner)
       if comparison.content(pair, new_a) is some(inner_a)
           and comparison.content(pair, new_b) is some(inner_b) {
         same_readings_have_same_source(plan, wrap.inner, a, b, inner_a, inner_b)
       }
     }
     (:list(child), :list(items), :list(others), :list(new_items), :list(new_others)) => {
-      prove refers_to(step, child)
       prove every at, item in items { are_same(item, others[at]) } by {
         same_readings_have_same_source(plan, child, item, others[at], new_items[at], new_others[at])
       }
@@ -145,7 +143,6 @@ proof fn same_readings_have_same_source(
       case_is_kept(plan, pair, cases, other_name, other, new_b)
       unmerged_case_has_one_source(older, cases, name, other_name)
       if cases[name].payload is some(child) {
-        prove refers_to(step, child)
         same_readings_have_same_source(plan, child, payload, other, new_payload, new_other)
       }
     }
@@ -190,6 +187,5 @@ proof fn unmerged_case_has_one_source(
   claim name == other
 
   sources = cases_read_as(old_schema, cases.entry_list(), cases[name].new_name)
-  prove sources.has(name) and sources.has(other)
   prove not does(old_schema, :variant(cases), :merge_cases(sources, cases[name].new_name))
 }

@@ -277,9 +277,6 @@ proof fn pair_reads_as_described(
         catches_as_described(comparison, pair)
         prove is_catch_all_of(comparison.newer.catch_alls.get(pair.newer), new_type)
         prove (target_of(name, new_nodes) is none) == has_no_target(name, new_cases)
-        prove agree(comparison, pair, older, newer, value, output) by {
-          cases has_no_target(name, new_cases)
-        }
       }
     }
     else => {}
@@ -375,8 +372,6 @@ proof fn catches_as_described(comparison: Comparison, pair: Pair) {
     }
   }
 
-  node_is_as_written(comparison.older, pair.older)
-  node_is_as_written(comparison.newer, pair.newer)
   if (old_type, new_type, comparison.older.nodes[pair.older], comparison.newer.nodes[pair.newer])
       is (:variant(old_cases), :variant(new_cases), :variant(old_nodes), :variant(new_nodes)) {
     cases_are_shared_as_written(comparison, old_cases, new_cases, old_nodes, new_nodes)

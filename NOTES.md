@@ -24,7 +24,8 @@
 12. No case is caught without being listed.
 13. Schemas with no catch-all get the same answers as before there were catch-alls, except that
     merges are listed and names that aren't plain are quoted.
-14. A catch-all never swallows a whole variant, and never changes a plan that works without it.
+14. A catch-all never catches all of a variant's cases that have finite values, and never changes a
+    plan that works without it.
 15. If a plan lists no drop, catch or merge, two different old values never become the same new one.
     All NaNs count as one value.
 16. Two types written at different spots in a schema never have the same place, and a change prints

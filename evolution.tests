@@ -1,14 +1,8 @@
-import ./src/helpers { case, chain, define, endless, field, int32, int8, text }
-
-fn verdict(older: Schema, newer: Schema) -> Text {
-  match check(older, newer, Widenings.of([(:int8, :int32)])) {
-    :compatible(_) => "compatible"
-    :breaking(found) => {
-      older.validate(found.value)
-      "{found}"
-    }
-  }
+import ./tests/helpers {
+  breakage, case, chain, define, endless, field, int32, int8, plan_for, text,
 }
+
+fn to_int32() -> Widenings { Widenings.of([(:int8, :int32)]) }
 
 fn chain_of(item: Type) -> Schema { Schema.new(:named("Chain"), [chain("Chain", item)]) }
 
@@ -17,7 +11,7 @@ test "an example is a whole value, with the path to the trouble in the old names
   older = Schema.new(:record([field("name", text), field("bag", items)]))
   new_items: Type = :list(:variant([case("key"), case("coins", int8, ["gold"])]))
   newer = Schema.new(:record([field("items", new_items, ["bag"])]))
-  expect verdict(older, newer)
+  expect breakage(older, newer, to_int32())
     == `{name: "", bag: [gold(-2147483648)]} breaks at $.bag[0]:gold: int32 can't be read as int8`
 }
 
@@ -27,13 +21,13 @@ fn shallow_between_deep(item: Type) -> Schema {
 }
 
 test "of several things that would break, the example shows one nearest the root" {
-  expect verdict(shallow_between_deep(text), shallow_between_deep(int8))
+  expect breakage(shallow_between_deep(text), shallow_between_deep(int8), to_int32())
     == `{a: [], m: ["a"], z: []} breaks at $.m[0]: text can't be read as int8`
 }
 
 test "recursive types are compared by their shape, whatever they're called" {
-  expect verdict(chain_of(int8), Schema.new(:named("L"), [chain("L", int32)])) == "compatible"
-  expect verdict(chain_of(int8), chain_of(text))
+  _ = plan_for(chain_of(int8), Schema.new(:named("L"), [chain("L", int32)]), to_int32())
+  expect breakage(chain_of(int8), chain_of(text), to_int32())
     == "link(\{item: 127, rest: end}) breaks at $:link.item: int8 can't be read as text"
 }
 
@@ -43,8 +37,9 @@ test "trouble that only shows on the second time round a recursion is found" {
   any_count = define("Count", :variant([case("end"), case("more", :named("Count"))]))
   evens = Schema.new(:named("Even"), [even, odd])
   counts = Schema.new(:named("Count"), [any_count])
-  expect verdict(evens, counts) == "compatible"
-  expect verdict(counts, evens) == "more(end) breaks at $:more: the new type has no case for end"
+  _ = plan_for(evens, counts, to_int32())
+  expect breakage(counts, evens, to_int32())
+    == "more(end) breaks at $:more: the new type has no case for end"
 }
 
 test "the README's optional field is a wrap in the plan's steps" {
@@ -53,7 +48,7 @@ test "the README's optional field is a wrap in the plan's steps" {
 
   older = Schema.new(:record([Field { name: "email", type: text }]))
   newer = Schema.new(:record([Field { name: "email", type: optional_text }]))
-  :compatible(plan) = check(older, newer) else panic("expected a plan")
+  plan = plan_for(older, newer)
   expect "{plan.convert(Value.record_of([("email", :text("a@b"))]))}" == `{email: some("a@b")}`
   expect plan.steps[plan.root()] is :record(record)
     and record.fields["email"] is :convert("email", pair)
@@ -66,7 +61,7 @@ test "the README's catch-all is a step with no payload, and its own kind of chan
   card = Case { name: "card", payload: text }
   older = Schema.new(:variant([card, Case { name: "cheque", payload: :primitive(:int32) }]))
   newer = Schema.new(:variant([card, Case { name: "other", is_catch_all: true }]))
-  :compatible(plan) = check(older, newer) else panic("expected a plan")
+  plan = plan_for(older, newer)
   expect plan.convert(Value.case_of("cheque", :int(12))) == Value.case_of("other")
   expect plan.changes()
     == [Change { old_place: "$", new_place: "$", action: :catch_case("cheque", "other") }]
@@ -89,14 +84,14 @@ test "a type with no finite values raises no false alarm" {
     (Type.variant([case("a"), case("b", void)]), Type.variant([case("a"), case("b", text)])),
   )
 
-  expect verdict(with_endless(older), with_endless(newer)) == "compatible"
+  _ = plan_for(with_endless(older), with_endless(newer), to_int32())
 }
 
 test "a type with no finite values hides no real alarm" {
-  expect verdict(with_endless(:list(:named("Endless"))), with_endless(text))
+  expect breakage(with_endless(:list(:named("Endless"))), with_endless(text), to_int32())
     == "[] breaks at $: list can't be read as text"
 
-  expect verdict(with_endless(:record([])), with_endless(:named("Endless")))
+  expect breakage(with_endless(:record([])), with_endless(:named("Endless")), to_int32())
     == "\{} breaks at $: the new field next has no default"
 }
 

@@ -1,8 +1,8 @@
 import ./description { Case, Field }
 import ./graph { InvalidValue }
-import ./helpers {
-  case, catch_all, define, endless, field, int32, marked_case, optional, plan_for, refusal, text,
-  upgrade,
+import /tests/helpers {
+  breakage, case, catch_all, change_lines, define, endless, field, int32, marked_case, optional,
+  plan_for, refusal, text, upgrade,
 }
 import ./schema { Schema }
 import ./value { Value }
@@ -56,15 +56,15 @@ test "each case that the new variant lacks is caught, and listed" {
   expect upgrade(older, newer, Value.case_of("cheque", :int(12))) == ["other"] + changes
   expect upgrade(older, newer, Value.case_of("cash")) == ["other"] + changes
 
-  expect upgrade(older, variant_of([case("card", text), case("other")]), Value.case_of("cash"))
-    == ["cheque(0) breaks at $: the new type has no case for cheque"]
+  expect breakage(older, variant_of([case("card", text), case("other")]))
+    == "cheque(0) breaks at $: the new type has no case for cheque"
 }
 
 test "trouble in a case that the new variant answers to still breaks" {
   older = variant_of([case("card", :primitive(:int64)), case("cash")])
   card = each(case("card", int32), case("plastic", int32, ["card"]))
-  expect upgrade(older, variant_of([card, catch_all("other")]), Value.case_of("cash"))
-    == ["card(-9223372036854775808) breaks at $:card: int64 can't be read as int32"]
+  expect breakage(older, variant_of([card, catch_all("other")]))
+    == "card(-9223372036854775808) breaks at $:card: int64 can't be read as int32"
 }
 
 test "a case that an alias answers to is renamed, and not caught" {
@@ -104,21 +104,21 @@ test "a case with no finite values isn't caught" {
 test "in every other way a catch-all is an ordinary case" {
   a = Value.case_of("a")
   newer = variant_of([case("a"), Case { ..catch_all("other"), aliases: ["misc"] }])
-  expect upgrade(variant_of([case("a"), case("other", int32)]), newer, a)
-    == ["other(0) breaks at $:other: int32 can't be read as record"]
-  expect upgrade(variant_of([case("a"), case("misc", int32)]), newer, a)
-    == ["misc(0) breaks at $:misc: int32 can't be read as record"]
+  expect breakage(variant_of([case("a"), case("other", int32)]), newer)
+    == "other(0) breaks at $:other: int32 can't be read as record"
+  expect breakage(variant_of([case("a"), case("misc", int32)]), newer)
+    == "misc(0) breaks at $:misc: int32 can't be read as record"
   expect upgrade(variant_of([case("a"), case("misc", :record([field("why", text)]))]), newer, a)
     == ["a", "$: rename case misc to other", "$:misc -> $:other: drop field why"]
 
-  expect upgrade(Schema.new(int32), newer, a) == ["0 breaks at $: int32 can't be read as variant"]
+  expect breakage(Schema.new(int32), newer) == "0 breaks at $: int32 can't be read as variant"
   expect upgrade(newer, newer, Value.case_of("other")) == ["other"]
 }
 
 test "an old schema's catch-all catches nothing" {
   older = variant_of([case("a"), case("b"), catch_all("other")])
-  expect upgrade(older, variant_of([case("a"), case("other")]), Value.case_of("a"))
-    == ["b breaks at $: the new type has no case for b"]
+  expect breakage(older, variant_of([case("a"), case("other")]))
+    == "b breaks at $: the new type has no case for b"
 }
 
 test "a catch is listed once for each pair of variants, with both places" {
@@ -129,7 +129,7 @@ test "a catch is listed once for each pair of variants, with both places" {
     define("Kind", :variant([case("a"), catch_all("other")])),
   ])
 
-  expect plan_for(older, newer).changes().map(change => "{change}")
+  expect change_lines(plan_for(older, newer))
     == ["Kind: catch case b as other", "Kind -> $.z: catch case b as rest"]
 }
 
@@ -172,13 +172,12 @@ test "a variant that shares no case is read as if there were no catch-all" {
   high = Value.case_of("high")
   expect upgrade(Schema.new(level), known_or_unknown(true), high)
     == ["known(high)", "$: wrap in case known"]
-  expect upgrade(Schema.new(level), known_or_unknown(false), high)
-    == ["low breaks at $: the new type has no case for low"]
+  expect breakage(Schema.new(level), known_or_unknown(false))
+    == "low breaks at $: the new type has no case for low"
 
   payments = variant_of([case("card"), case("cheque"), case("cash")])
   colors = variant_of([case("red"), case("green"), catch_all("other")])
-  expect upgrade(payments, colors, Value.case_of("cash"))
-    == ["card breaks at $: the new type has no case for card"]
+  expect breakage(payments, colors) == "card breaks at $: the new type has no case for card"
 }
 
 test "one shared case is enough, even the catch-all's own, if it has finite values" {

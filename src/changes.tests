@@ -1,5 +1,8 @@
 import ./description { Case, Field, Type }
-import ./helpers { case, catch_all, chain, define, endless, field, int32, int8, plan_for, text }
+import /tests/helpers {
+  case, catch_all, chain, change_lines, define, endless, field, int32, int8, plan_for, text,
+}
+import ./primitive { Widenings }
 import ./schema { Schema }
 
 test "a plan lists each change once, with where it is in both schemas" {
@@ -26,7 +29,7 @@ test "a plan lists each change once, with where it is in both schemas" {
     ])),
   ])
 
-  expect plan_for(older, newer).changes().map(change => "{change}") == [
+  expect change_lines(plan_for(older, newer, Widenings.all_lossless())) == [
     "$ -> Player: rename field nick to name",
     "$ -> Player: add field lives = 3",
     "$ -> Player: drop field fax",
@@ -34,7 +37,7 @@ test "a plan lists each change once, with where it is in both schemas" {
     "Scores:link.item: widen int8 to int32",
   ]
 
-  expect plan_for(older, older).changes() == []
+  expect plan_for(older, older, Widenings.all_lossless()).changes() == []
 }
 
 fn home_and_work(address: Type) -> Schema {
@@ -43,13 +46,12 @@ fn home_and_work(address: Type) -> Schema {
 
 test "the same change in two places is listed for each" {
   plan = plan_for(home_and_work(:record([field("fax", text)])), home_and_work(:record([])))
-  expect plan.changes().map(change => "{change}")
-    == ["$.home: drop field fax", "$.work: drop field fax"]
+  expect change_lines(plan) == ["$.home: drop field fax", "$.work: drop field fax"]
 }
 
 fn changes_between(older: [Case], newer: [Case]) -> List<Text> {
   plan = plan_for(Schema.new(:variant(older), [endless()]), Schema.new(:variant(newer)))
-  plan.changes().map(change => "{change}")
+  change_lines(plan)
 }
 
 test "a new case that answers to several old ones with finite values is listed as a merge" {

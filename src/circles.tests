@@ -1,5 +1,6 @@
 import ./description { Field, Type }
-import ./helpers { case, define, field, int32, marked_case, marked_field, optional, refusal }
+import /tests/helpers { case, define, field, int32, marked_case, marked_field, optional, refusal }
+import ./schema { Schema }
 
 const circle = "its marks lead back to it, so it would wrap a value forever"
 
@@ -29,11 +30,11 @@ test "a recursion is fine if any part of it is unmarked" {
     Type.wrapper_list(:record([field("again", back), marked_field("done", int32)])),
   )
 
-  expect refusal(back, [define("A", type)]) == "accepted"
+  _ = Schema.new(back, [define("A", type)])
 }
 
 test "marks that meet aren't a circle" {
   shared = define("Shared", optional(:wrapper_list(int32)))
   users = [define("A", optional(:named("Shared"))), define("B", :wrapper_list(:named("Shared")))]
-  expect refusal(int32, [users[0], shared, users[1]]) == "accepted"
+  _ = Schema.new(int32, [users[0], shared, users[1]])
 }

@@ -1,6 +1,7 @@
 import ./description { Field, Type }
 import ./graph { InvalidValue }
-import ./helpers { case, chain, define, field, int32, int8, plan_for, text }
+import /tests/helpers { case, chain, define, field, int32, int8, plan_for, text }
+import ./primitive { Widenings }
 import ./schema { Schema }
 
 test "fields and cases are renamed, filled, dropped and widened" {
@@ -22,7 +23,7 @@ test "fields and cases are renamed, filled, dropped and widened" {
 
   bag = Value.list_of([Value.case_of("gold", :int(-5)), Value.case_of("key")])
   saved = Value.record_of([("bag", bag), ("fax", :text("555")), ("nick", :text("Al"))])
-  expect plan_for(older, newer).convert(saved) == Value.record_of([
+  expect plan_for(older, newer, Widenings.all_lossless()).convert(saved) == Value.record_of([
     ("name", :bytes(['A', 'l'])),
     ("lives", :int(3)),
     ("bag", Value.list_of([Value.case_of("coins", :float32(-5.0)), Value.case_of("key")])),
@@ -53,5 +54,5 @@ test "a value that's deeper than the call stack is converted" {
     value = Value.case_of("link", Value.record_of([("item", :int(1)), ("rest", value)]))
   }
 
-  expect "{plan_for(older, newer).convert(value)}" == "{value}"
+  expect "{plan_for(older, newer, Widenings.all_lossless()).convert(value)}" == "{value}"
 }

@@ -1,17 +1,18 @@
 import ./description { Field, Type }
-import ./helpers { case, chain, field, int32, int8, plan_for }
+import /tests/helpers { case, chain, field, int32, int8, plan_for }
+import ./primitive { Widenings }
 import ./schema { Schema }
 
 test "between identical schemas even a NaN and the order of the fields are kept" {
   ratio = Field { name: "b", type: :primitive(:float32), default: :float32(1.0), aliases: ["c"] }
   schema = Schema.new(:record([field("a", :named("Chain")), ratio]), [chain("Chain", int8)])
   value = Value.record_of([("b", :float32(F32.nan())), ("a", Value.case_of("end"))])
-  plan = plan_for(schema, schema)
+  plan = plan_for(schema, schema, Widenings.all_lossless())
   expect plan.is_identity and "{plan.convert(value)}" == "{value}"
 }
 
 fn is_identity(older: Type, newer: Type) -> Bool {
-  plan_for(Schema.new(:list(older)), Schema.new(:list(newer))).is_identity
+  plan_for(Schema.new(:list(older)), Schema.new(:list(newer)), Widenings.all_lossless()).is_identity
 }
 
 test "reordering fields or adding a case changes no value" {

@@ -1,5 +1,7 @@
 import ./description { Field }
-import ./helpers { case, define, field, int32, marked_case, marked_field, optional, refusal, text }
+import /tests/helpers {
+  case, define, field, int32, marked_case, marked_field, optional, refusal, text,
+}
 import ./schema { Schema }
 import ./value { Value }
 

@@ -1,5 +1,5 @@
 import ./description { Definition, Type }
-import ./helpers { case, chain, define, endless, field, int8, text }
+import /tests/helpers { case, chain, define, endless, field, int8, text }
 import ./schema { Schema }
 
 fn sample_of(root: Type, definitions: [Definition] = []) -> Text {

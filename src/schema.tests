@@ -1,5 +1,5 @@
 import ./description { Field }
-import ./helpers { case, chain, define, field, int8, refusal, text }
+import /tests/helpers { case, chain, define, field, int8, refusal, text }
 
 test "names may be recursive, come in any order, and stand for other names" {
   schema = Schema.new(
@@ -42,7 +42,9 @@ test "two members can't answer to one name" {
   }
 }
 
-expect refusal(:record([field("a", int8, ["a", "x", "x"])])) == "accepted"
+test "an alias may be repeated, or be the member's own name" {
+  _ = Schema.new(:record([field("a", int8, ["a", "x", "x"])]))
+}
 
 test "a default has to be valid for its field" {
   items = Field { name: "items", type: :list(int8), default: Value.list_of([:int(128)]) }

@@ -1,5 +1,5 @@
 import ./description { Field, Type }
-import ./helpers { case, field, int32, int8, text }
+import /tests/helpers { case, field, int32, int8, text }
 import ./primitive { Widenings }
 import ./schema { Schema }
 

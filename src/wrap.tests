@@ -1,5 +1,7 @@
 import ./description { Definition, Field, Type }
-import ./helpers { case, define, field, int32, marked_case, marked_field, optional, text, upgrade }
+import /tests/helpers {
+  breakage, case, define, endless, field, int32, marked_case, marked_field, optional, text, upgrade,
+}
 import ./primitive { Widenings }
 import ./schema { Schema }
 
@@ -11,8 +13,8 @@ test "a field is made optional" {
   expect upgrade(older, record_with("email", optional(text)), value)
     == [`{email: some("a@b")}`, "$.email: wrap in case some"]
 
-  expect upgrade(older, record_with("email", :variant([case("none"), case("some", text)])), value)
-    == [`{email: ""} breaks at $.email: text can't be read as variant`]
+  expect breakage(older, record_with("email", :variant([case("none"), case("some", text)])))
+    == `{email: ""} breaks at $.email: text can't be read as variant`
 }
 
 test "a value is renamed, wrapped twice and widened" {
@@ -27,8 +29,8 @@ test "a value is renamed, wrapped twice and widened" {
     "$.slot -> $.slots:some[]: widen uint8 to int32",
   ]
 
-  expect upgrade(older, newer, value)
-    == [`{slot: 255} breaks at $.slot: widening uint8 to int32 isn't permitted`]
+  expect breakage(older, newer)
+    == `{slot: 255} breaks at $.slot: widening uint8 to int32 isn't permitted`
 }
 
 fn price_with(currency: Value?) -> Schema {
@@ -45,12 +47,12 @@ test "the fields beside a marked one take their defaults" {
     `$.price: add field currency = "EUR"`,
   ]
 
-  expect upgrade(older, price_with(none), value)
-    == [`{price: 0} breaks at $.price: the new field currency has no default`]
+  expect breakage(older, price_with(none))
+    == `{price: 0} breaks at $.price: the new field currency has no default`
 
   // The amount couldn't be read either.
-  expect upgrade(record_with("price", text), price_with(none), value)
-    == [`{price: ""} breaks at $.price: the new field currency has no default`]
+  expect breakage(record_with("price", text), price_with(none))
+    == `{price: ""} breaks at $.price: the new field currency has no default`
 }
 
 test "a record goes in an envelope whole, or not at all" {
@@ -65,8 +67,8 @@ test "a record goes in an envelope whole, or not at all" {
     == [`{trace: "", body: {id: 1, qty: 2}}`] + changes
 
   shared = each(field("id", int32), field("key", int32, ["id"]))
-  expect upgrade(Schema.new(order), Schema.new(:record([body, shared])), value)
-    == [`{id: 0, qty: 0} breaks at $: the new field body has no default`]
+  expect breakage(Schema.new(order), Schema.new(:record([body, shared])))
+    == `{id: 0, qty: 0} breaks at $: the new field body has no default`
 }
 
 test "a variant is wrapped unless it shares a case that has values" {
@@ -76,11 +78,10 @@ test "a variant is wrapped unless it shares a case that has values" {
   expect upgrade(Schema.new(level), Schema.new(optional(level)), high) == wrap
 
   clashing: Type = :variant([case("none"), case("high")])
-  expect upgrade(Schema.new(clashing), Schema.new(optional(clashing)), high)
-    == ["high breaks at $: the new type has no case for high"]
+  expect breakage(Schema.new(clashing), Schema.new(optional(clashing)))
+    == "high breaks at $: the new type has no case for high"
 
-  void = define("Never", :record([field("next", :named("Never"))]))
-  older = Schema.new(:variant([case("none", :named("Never")), case("high")]), [void])
+  older = Schema.new(:variant([case("none", :named("Endless")), case("high")]), [endless()])
   expect upgrade(older, Schema.new(optional(:variant([case("high")]))), high) == wrap
 }
 
@@ -88,8 +89,8 @@ test "an alias shares a case, whichever variant is the wider" {
   others = List.filled_by(each(1, 5), at => case("other{at}"))
   older: Type = :variant(others + [case("unset")])
   newer: Type = :variant([case("none", aliases: ["unset"]), marked_case("some", older)])
-  expect upgrade(Schema.new(older), Schema.new(newer), Value.case_of("unset"))
-    == ["other0 breaks at $: the new type has no case for other0"]
+  expect breakage(Schema.new(older), Schema.new(newer))
+    == "other0 breaks at $: the new type has no case for other0"
 }
 
 fn tree_of(kids: Type) -> Schema {
@@ -113,8 +114,7 @@ test "wrappers don't make an example any farther from the root" {
     field("c", optional(:wrapper_list(:wrapper_list(int32)))),
   ]))
 
-  expect upgrade(older, newer, :int(0))
-    == [`{a: {b: ""}, c: "a"} breaks at $.c: text can't be read as int32`]
+  expect breakage(older, newer) == `{a: {b: ""}, c: "a"} breaks at $.c: text can't be read as int32`
 }
 
 fn near_and_far(near: Type, leaf: Type) -> Schema {
@@ -125,8 +125,8 @@ fn near_and_far(near: Type, leaf: Type) -> Schema {
 test "a pair that's met both in a wrapper and farther down is shown in the wrapper" {
   older = near_and_far(:named("Leaf"), text)
   newer = near_and_far(optional(:wrapper_list(:named("Leaf"))), int32)
-  expect upgrade(older, newer, :int(0))
-    == [`{far: [], near: "a"} breaks at $.near: text can't be read as int32`]
+  expect breakage(older, newer)
+    == `{far: [], near: "a"} breaks at $.near: text can't be read as int32`
 }
 
 test "a recursive type may wrap, if its marks end" {
@@ -142,9 +142,11 @@ test "a recursive type may wrap, if its marks end" {
 }
 
 test "a type with no finite values isn't wrapped, and an old schema's marks wrap nothing" {
-  empty = Value.list_of([])
-  expect upgrade(Schema.new(:list(:variant([]))), Schema.new(:list(optional(text))), empty)
-    == ["[]"]
-  expect upgrade(Schema.new(:wrapper_list(text)), Schema.new(text), empty)
-    == ["[] breaks at $: list can't be read as text"]
+  expect upgrade(
+    Schema.new(:list(:variant([]))),
+    Schema.new(:list(optional(text))),
+    Value.list_of([]),
+  ) == ["[]"]
+  expect breakage(Schema.new(:wrapper_list(text)), Schema.new(text))
+    == "[] breaks at $: list can't be read as text"
 }

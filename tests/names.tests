@@ -1,22 +1,13 @@
 // Checks how names are written into text: places, paths, values, changes, reasons and refusals.
 
-import evolution { Case, Change, Definition, Field, Plan, Schema, Type, Value, check, path_text }
+import evolution { Case, Change, Definition, Field, Schema, Type, Value, check, path_text }
 import random { Rng }
+import ./helpers { breakage, change_lines, int8, plan_for, refusal }
 
-const int8: Type = :primitive(:int8)
 const with_x: Type = :record([Field { name: "x", type: int8 }])
 const empty: Type = :record([])
 
 fn record(name: Str, type: Type) -> Type { :record([Field { name, type }]) }
-
-fn plan_for(older: Schema, newer: Schema) -> Plan {
-  :compatible(plan) = check(older, newer) else panic("expected a plan")
-  plan
-}
-
-fn lines_of(older: Schema, newer: Schema) -> List<Text> {
-  plan_for(older, newer).changes().map(change => "{change}")
-}
 
 fn dotted_and_nested(leaf: Type) -> Schema {
   Schema.new(:record([
@@ -30,12 +21,12 @@ fn defined_as(name: Str, type: Type) -> Schema {
 }
 
 test "a name can't pass for another place" {
-  expect lines_of(dotted_and_nested(with_x), dotted_and_nested(empty))
+  expect change_lines(plan_for(dotted_and_nested(with_x), dotted_and_nested(empty)))
     == [`$."a.b": drop field x`, "$.a.b: drop field x"]
-  expect lines_of(defined_as("$", with_x), defined_as("$", empty)) == [`"$": drop field x`]
-  expect lines_of(
-    Schema.new(record("content-type", with_x)),
-    Schema.new(record("content-type", empty)),
+  expect change_lines(plan_for(defined_as("$", with_x), defined_as("$", empty)))
+    == [`"$": drop field x`]
+  expect change_lines(
+    plan_for(Schema.new(record("content-type", with_x)), Schema.new(record("content-type", empty)))
   ) == ["$.content-type: drop field x"]
 }
 
@@ -54,19 +45,6 @@ test "a name is quoted in an example's value and in its path" {
 }
 
 fn variant(name: Str, payload: Type) -> Type { :variant([Case { name, payload }]) }
-
-// Each change on a line of its own, or else the example.
-fn verdict(older: Type, newer: Type) -> List<Text> {
-  match check(Schema.new(older), Schema.new(newer)) {
-    :compatible(plan) => plan.changes().map(change => "{change}")
-    :breaking(example) => ["{example}"]
-  }
-}
-
-fn refusal(root: Type, definitions: [Definition] = []) -> Text {
-  _ = Schema.new(root, definitions) catch malformed { return "{malformed}" }
-  panic("expected a refusal")
-}
 
 fn complaint(type: Type, value: Value) -> Text {
   schema = Schema.new(type)
@@ -88,27 +66,34 @@ fn values_naming(a: Text) -> List<Text> {
   ]
 }
 
-fn verdicts_naming(a: Text, b: Text) -> List<Text> {
+fn changes_naming(a: Text, b: Text) -> List<Text> {
   (field, case) = (Field { name: a, type: int8 }, Case { name: a })
   defaulted = Field { name: b, type: variant(a, empty), default: Value.case_of(a) }
   both: Type = :variant([case, Case { name: b }])
-  [
-    verdict(record(b, int8), :record([Field { ..field, aliases: [b] }])),
-    verdict(record(a, int8), :record([defaulted])),
-    verdict(int8, :record([Field { ..field, is_wrapper: true }, defaulted])),
-    verdict(int8, :variant([Case { name: a, payload: int8, is_wrapper: true }])),
-    verdict(both, :variant([Case { ..case, aliases: [b] }])),
-    verdict(both, :variant([Case { ..case, is_catch_all: true }])),
-    verdict(record(a, :list(variant(b, with_x))), record(a, :list(variant(b, empty)))),
-    lines_of(defined_as(a, with_x), defined_as(b, empty)),
-    verdict(record(a, variant(b, int8)), record(a, variant(b, empty))),
-    verdict(empty, :record([field])),
-    verdict(
-      :record([field, Field { name: b, type: int8 }]),
-      :record([Field { ..field, aliases: [b] }]),
-    ),
-    verdict(both, variant(b, empty)),
-  ].flat_map(lines => lines)
+  revisions: List<(Type, Type)> = [
+    (record(b, int8), :record([Field { ..field, aliases: [b] }])),
+    (record(a, int8), :record([defaulted])),
+    (int8, :record([Field { ..field, is_wrapper: true }, defaulted])),
+    (int8, :variant([Case { name: a, payload: int8, is_wrapper: true }])),
+    (both, :variant([Case { ..case, aliases: [b] }])),
+    (both, :variant([Case { ..case, is_catch_all: true }])),
+    (record(a, :list(variant(b, with_x))), record(a, :list(variant(b, empty)))),
+  ]
+
+  plans = revisions.map(((older, newer)) => plan_for(Schema.new(older), Schema.new(newer)))
+  (plans + [plan_for(defined_as(a, with_x), defined_as(b, empty))]).flat_map(change_lines)
+}
+
+fn examples_naming(a: Text, b: Text) -> List<Text> {
+  field = Field { name: a, type: int8 }
+  revisions: List<(Type, Type)> = [
+    (record(a, variant(b, int8)), record(a, variant(b, empty))),
+    (empty, :record([field])),
+    (:record([field, Field { name: b, type: int8 }]), :record([Field { ..field, aliases: [b] }])),
+    (:variant([Case { name: a }, Case { name: b }]), variant(b, empty)),
+  ]
+
+  revisions.map(((older, newer)) => breakage(Schema.new(older), Schema.new(newer)))
 }
 
 fn refusals_naming(a: Text, b: Text) -> List<Text> {
@@ -133,11 +118,9 @@ fn refusals_naming(a: Text, b: Text) -> List<Text> {
 // One of each kind of text that a name is written into, with this name in each position.
 fn texts_naming(name: Text) -> List<Text> {
   other = "another_name_that_is_never_drawn"
-  values_naming(name)
-    + verdicts_naming(name, other)
-    + verdicts_naming(other, name)
-    + refusals_naming(name, other)
-    + refusals_naming(other, name)
+  values_naming(name) + [(name, other), (other, name)].flat_map(((a, b)) => {
+    changes_naming(a, b) + examples_naming(a, b) + refusals_naming(a, b)
+  })
 }
 
 fn expect_written_safely(name: Text) {

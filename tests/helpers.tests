@@ -1,12 +1,7 @@
-// Short ways to write descriptions in tests.
+// Short ways to write descriptions in tests, and to get each kind of answer as a user would. A
+// helper that asks for one kind of answer fails the test if it gets another.
 
-import ./description { Case, Definition, Field, Type }
-import ./plan { Plan }
-import ./primitive { Widenings }
-import ./rules { Comparison }
-import ./schema { Schema }
-import ./search { search }
-import ./value { Value }
+import evolution { Case, Definition, Field, Plan, Schema, Type, Value, Widenings, check }
 
 pub const int8: Type = :primitive(:int8)
 pub const int32: Type = :primitive(:int32)
@@ -42,29 +37,36 @@ pub fn endless() -> Definition {
 }
 
 pub fn refusal(root: Type, definitions: [Definition] = []) -> Text {
-  _ = Schema.new(root, definitions) catch e { return "{e}" }
-  "accepted"
+  _ = Schema.new(root, definitions) catch malformed { return "{malformed}" }
+  panic("expected a refusal")
 }
 
-pub fn plan_for(older: Schema, newer: Schema) -> Plan {
-  match search(Comparison { older, newer, widenings: Widenings.all_lossless() }) {
-    :compatible(plan) => plan
+pub fn plan_for(older: Schema, newer: Schema, widenings: Widenings = Widenings.nothing()) -> Plan {
+  match check(older, newer, widenings) {
+    :compatible(plan) => {
+      expect plan.is_identity == plan.changes().is_empty()
+      plan
+    }
     :breaking(example) => panic("expected a plan, but {example}")
   }
 }
 
-// What the value becomes and then each change, or else the example.
+pub fn change_lines(plan: Plan) -> List<Text> { plan.changes().map(change => "{change}") }
+
+// What the value becomes, and then each change.
 pub fn upgrade(
   older: Schema,
   newer: Schema,
   value: Value,
   widenings: Widenings = Widenings.nothing(),
 ) -> List<Text> {
-  match search(Comparison { older, newer, widenings }) {
-    :compatible(plan) => {
-      expect plan.is_identity == plan.changes().is_empty()
-      ["{plan.convert(value)}"] + plan.changes().map(change => "{change}")
-    }
-    :breaking(example) => ["{example}"]
-  }
+  plan = plan_for(older, newer, widenings)
+  ["{plan.convert(value)}"] + change_lines(plan)
+}
+
+// The text of the example, whose value has to be a valid old one.
+pub fn breakage(older: Schema, newer: Schema, widenings: Widenings = Widenings.nothing()) -> Text {
+  :breaking(example) = check(older, newer, widenings) else panic("expected an example")
+  older.validate(example.value)
+  "{example}"
 }

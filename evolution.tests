@@ -135,3 +135,10 @@ test "a widening happens only if it's asked for" {
     expect check(older, newer, Widenings.of([(source, target)])) is :compatible(_)
   }
 }
+
+test "an ambiguous field lists its own name and then its aliases, and its default doesn't help" {
+  older = Schema.new(:record([field("b", int8), field("c", int8), field("a", int8)]))
+  newer = Schema.new(:record([Field { ..field("a", int8, ["c", "b"]), default: :int(1) }]))
+  expect breakage(older, newer)
+    == `{b: 0, c: 0, a: 0} breaks at $: the new field a could come from a or c or b`
+}

@@ -1,6 +1,7 @@
 import ./description { Case, Field, Type }
 import /tests/helpers {
   case, catch_all, chain, change_lines, define, endless, field, int32, int8, plan_for, text,
+  upgrade,
 }
 import ./primitive { Widenings }
 import ./schema { Schema }
@@ -80,4 +81,11 @@ test "merges come in the order of their first old cases that have finite values"
   newer: List<Case> = [case("x", aliases: ["b", "a", "void"]), case("y", aliases: ["c"])]
   expect changes_between(older, newer).last_items(2)
     == ["$: merge cases y, c into y", "$: merge cases a, x, b into x"]
+}
+
+test "a long default is cut short in its change, but not in the converted value" {
+  letters = "a".repeat(200)
+  newer = Schema.new(:record([Field { name: "note", type: text, default: :text(letters) }]))
+  expect upgrade(Schema.new(:record([])), newer, Value.record_of([]))
+    == ["\{note: \"{letters}\"}", "$: add field note = \"{"a".repeat(99)}..."]
 }

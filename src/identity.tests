@@ -1,5 +1,6 @@
 import ./description { Field, Type }
-import /tests/helpers { case, chain, field, int32, int8, plan_for }
+import /tests/helpers { case, chain, endless, field, int32, int8, plan_for, text }
+import ./plan { Plan }
 import ./primitive { Widenings }
 import ./schema { Schema }
 
@@ -29,4 +30,16 @@ test "anything else is a change" {
   expect not is_identity(:record([]), :record([Field { name: "a", type: int8, default: :int(0) }]))
   expect not is_identity(:record([field("a", int8)]), :record([field("b", int8, ["a"])]))
   expect not is_identity(:variant([case("a")]), :variant([case("b", aliases: ["a"])]))
+}
+
+fn complaint(plan: Plan, value: Value) -> Text {
+  _ = plan.convert(value) catch invalid { return "{invalid}" }
+  panic("expected an invalid value")
+}
+
+test "the plan for a schema with no finite values is an identity, and refuses every value" {
+  plan = plan_for(Schema.new(:named("Endless"), [endless()]), Schema.new(text))
+  expect plan.is_identity and plan.changes() == []
+  expect complaint(plan, Value.record_of([])) == "at $, the field next is missing"
+  expect complaint(plan, :text("a")) == "at $, expected a value of type record"
 }

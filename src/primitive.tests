@@ -62,6 +62,15 @@ expect Widenings.of([(:int8, :int16), (:int64, :float64)]) fails LossyWidening {
   target: :float64,
 }
 
+test "the first lossy widening is the one that's refused" {
+  _ = Widenings.of([(:int8, :int16), (:int64, :float64), (:bytes, :text)]) catch lossy {
+    expect "{lossy}" == "int64 to float64 isn't a lossless widening"
+    return
+  }
+
+  panic("expected a refusal")
+}
+
 test "an integer can be recovered from the float that it's widened to" (small: u16, large: u32) {
   for number in [Int(small), -Int(small)] {
     expect widened(:int(number), :float32) is :float32(float) and float.to_int() == number

@@ -1,5 +1,5 @@
 import ./description { Field }
-import /tests/helpers { case, chain, define, field, int8, refusal, text }
+import /tests/helpers { case, catch_all, chain, define, field, int8, refusal, text }
 
 test "names may be recursive, come in any order, and stand for other names" {
   schema = Schema.new(
@@ -50,4 +50,16 @@ test "a default has to be valid for its field" {
   items = Field { name: "items", type: :list(int8), default: Value.list_of([:int(128)]) }
   expect refusal(:record([items]))
     == "$.items: the default isn't valid: at $[0], expected a value of type int8"
+}
+
+test "a bad default is reported first, then a catch-all's payload, and then a circle of marks" {
+  kind = field("kind", :variant([case("a"), catch_all("other", text)]))
+  n = Field { name: "n", type: int8, default: :int(200) }
+  unused = [define("Loop", :wrapper_list(:named("Loop")))]
+  expect refusal(:record([kind, n]), unused)
+    == "$.n: the default isn't valid: at $, expected a value of type int8"
+  expect refusal(:record([kind]), unused)
+    == "$.kind:other: a catch-all's payload has to be the empty record"
+  expect refusal(:record([]), unused)
+    == "Loop: its marks lead back to it, so it would wrap a value forever"
 }

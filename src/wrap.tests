@@ -1,6 +1,7 @@
 import ./description { Definition, Field, Type }
 import /tests/helpers {
-  breakage, case, define, endless, field, int32, marked_case, marked_field, optional, text, upgrade,
+  breakage, case, define, endless, field, int32, int8, marked_case, marked_field, optional, text,
+  upgrade,
 }
 import ./primitive { Widenings }
 import ./schema { Schema }
@@ -149,4 +150,30 @@ test "a type with no finite values isn't wrapped, and an old schema's marks wrap
   ) == ["[]"]
   expect breakage(Schema.new(:wrapper_list(text)), Schema.new(text))
     == "[] breaks at $: list can't be read as text"
+}
+
+test "cases are renamed, merged and widened inside a wrapper" {
+  older = Schema.new(:variant([case("debit", int8), case("credit", :primitive(:int16))]))
+  newer = Schema.new(optional(:variant([case("entry", int32, ["credit", "debit"])])))
+  both = Widenings.of([(:int8, :int32), (:int16, :int32)])
+  expect upgrade(older, newer, Value.case_of("credit", :int(-300)), both) == [
+    "some(entry(-300))",
+    "$: wrap in case some",
+    "$ -> $:some: rename case debit to entry",
+    "$ -> $:some: rename case credit to entry",
+    "$ -> $:some: merge cases debit, credit into entry",
+    "$:debit -> $:some:entry: widen int8 to int32",
+    "$:credit -> $:some:entry: widen int16 to int32",
+  ]
+
+  expect breakage(older, newer, Widenings.of([(:int8, :int32)]))
+    == "credit(32767) breaks at $:credit: widening int16 to int32 isn't permitted"
+}
+
+test "a list only becomes a list of lists if the inner one is marked" {
+  older = Schema.new(:list(int32))
+  expect breakage(older, Schema.new(:wrapper_list(:list(int32))))
+    == "[0] breaks at $[0]: int32 can't be read as list"
+  expect upgrade(older, Schema.new(:list(:wrapper_list(int32))), Value.list_of([:int(1), :int(2)]))
+    == ["[[1], [2]]", "$[]: wrap in a list"]
 }

@@ -36,6 +36,12 @@ test "a line break in a name is escaped in a change's text, and kept in its acti
   expect "{changes[0]}" == `$: drop field "x\ny"`
 }
 
+test "a line separator that isn't ASCII stays as it is" {
+  name = "x{each("\u{85}", "\u{2028}", "\u{2029}")}y"
+  expect change_lines(plan_for(Schema.new(record(name, int8)), Schema.new(empty)))
+    == ["$: drop field \"{name}\""]
+}
+
 test "a name is quoted in an example's value and in its path" {
   older = Schema.new(record("a.b", :primitive(:int64)))
   expect check(older, Schema.new(record("a.b", int8))) is :breaking(example)

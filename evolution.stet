@@ -13,12 +13,12 @@ import ./src/nearest
 import ./src/plan
 import ./src/primitive
 import ./src/reading
+import ./src/reason
 import ./src/rules { Comparison }
 import ./src/schema
 import ./src/search
 import ./src/step
 import ./src/value
-import ./src/wrap
 
 // Says whether every value of `older` can be read under `newer`.
 pub fn check(older: Schema, newer: Schema, widenings: Widenings = Widenings.nothing()) -> Verdict {
@@ -73,7 +73,7 @@ pub type Part = value.Part
 // What `check` returns.
 pub type Verdict = search.Verdict
 pub type Example = example.Example
-pub type Reason = step.Reason
+pub type Reason = reason.Reason
 pub type Plan = plan.Plan
 pub type Change = changes.Change
 pub type Action = changes.Action
@@ -82,7 +82,7 @@ pub type Step = step.Step
 pub type RecordStep = step.RecordStep
 pub type FieldStep = step.FieldStep
 pub type CaseStep = step.CaseStep
-pub type WrapStep = wrap.WrapStep
+pub type WrapStep = step.WrapStep
 pub type Mark = marks.Mark
 
 // Failures.

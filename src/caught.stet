@@ -5,7 +5,8 @@ import ./plan { Plan, is_plan }
 import ./reading { node_is_as_written }
 import ./rules { Comparison, Pair }
 import ./samples { valid_value_has_sample }
-import ./step { Step, is_step }
+import ./spec/step_rules { is_step }
+import ./step { Step }
 
 // The old variant has a case of this name, with values, and no new case has it as a name or an
 // alias.

@@ -5,9 +5,10 @@ import ./plan { is_plan, refers_to }
 import ./primitive { widened }
 import ./rules { Comparison, Pair }
 import ./samples { valid_value_has_sample }
-import ./step { Step, is_step }
+import ./spec/step_rules { is_step, is_wrap_step }
+import ./step { Step }
 import ./value { Value, weight_of_record }
-import ./wrap { is_wrap_step, wrapped }
+import ./wrap { wrapped }
 
 // An old value, and the pair whose step converts it.
 data Job { pair: Pair, value: Value }

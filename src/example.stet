@@ -1,13 +1,14 @@
 // A value that would break, and how to grow one from the place where the trouble was found.
 
 import ./graph { is_valid }
+import ./reason { Trouble }
 import ./rules { Comparison, Pair, sources_of, target_of }
-import ./step { Reason, Trouble, is_trouble }
+import ./spec/step_rules { is_trouble }
 import ./value { Part, Value, path_text }
 
 // `value` is a whole value of the old schema, and `path`, in the old schema's names, leads to the
 // part of it that `reason` is about.
-pub data Example { value: Value, path: List<Part>, reason: Reason }
+pub data Example { value: Value, path: List<Part>, reason: reason.Reason }
 
 // The value is abbreviated, since written out it can be exponentially larger than its schema.
 Example is Shown {
@@ -30,7 +31,7 @@ pub spec fn leads_to_trouble(
   pair: Pair,
   value: Value,
   path: [Part],
-  reason: Reason,
+  reason: reason.Reason,
 ) -> Bool {
   decreases (path.size, comparison.rank(pair))
 
@@ -125,7 +126,7 @@ spec fn breaks(
   pair: Pair,
   value: Value,
   path: [Part],
-  reason: Reason,
+  reason: reason.Reason,
 ) -> Bool {
   is_valid(comparison.older.nodes, pair.older, value)
     and (every output: Value { not comparison.reads_as(pair, value, output) })
@@ -204,7 +205,12 @@ fn enclosing(
   }
 }
 
-proof fn trouble_is_unreadable(comparison: Comparison, pair: Pair, value: Value, reason: Reason) {
+proof fn trouble_is_unreadable(
+  comparison: Comparison,
+  pair: Pair,
+  value: Value,
+  reason: reason.Reason,
+) {
   require is_trouble(comparison, pair, value, reason)
   claim every output: Value { not comparison.reads_as(pair, value, output) }
 }
@@ -217,7 +223,7 @@ proof fn parent_breaks(
   outer: Value,
   inner: Value,
   path: [Part],
-  reason: Reason,
+  reason: reason.Reason,
 ) {
   require descends(comparison, pair, part, child), breaks(comparison, child, inner, path, reason)
   require is_valid(comparison.older.nodes, pair.older, outer)

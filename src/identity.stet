@@ -4,7 +4,8 @@ import ./graph { aliases_are_not_names, is_valid }
 import ./plan { is_plan, refers_to }
 import ./rules { Comparison, Pair, share_a_case, sources_of }
 import ./samples { Sample, valid_value_has_sample }
-import ./step { Outcome, Step, is_outcome, is_step, reads_field }
+import ./spec/step_rules { is_outcome, is_step, reads_field }
+import ./step { Outcome, Step }
 import ./value { Value, weight_of_record }
 
 // The step itself changes nothing, though its children's steps may.

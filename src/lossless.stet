@@ -7,7 +7,8 @@ import ./primitive { widening_merges_nothing }
 import ./rules { Pair }
 import ./samples { valid_value_has_sample }
 import ./schema { Schema }
-import ./step { CaseStep, Step, is_step, reads_field }
+import ./spec/step_rules { is_step, reads_field }
+import ./step { CaseStep, Step }
 import ./value { Value, weight_of_record }
 
 // The two are one value, though their fields may be in different orders. All NaNs count as one.

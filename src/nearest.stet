@@ -3,9 +3,11 @@
 import ./example { Arrival, Example, depth_of, descends, is_example, leads_to_trouble }
 import ./graph { is_valid }
 import ./plan { refers_to }
+import ./reason
 import ./rules { Comparison, Pair }
 import ./samples { valid_value_has_sample }
-import ./step { Reason, Step, is_step, is_trouble }
+import ./spec/step_rules { is_step, is_trouble }
+import ./step { Step }
 import ./value { Part, Value }
 
 // No example has a shorter path than this one.
@@ -109,7 +111,7 @@ proof fn short_path_is_clear(
   pair: Pair,
   value: Value,
   path: [Part],
-  reason: Reason,
+  reason: reason.Reason,
 ) {
   require is_searched(comparison, trail, steps, depth),
     is_within(trail, pair, depth - path.size - 1)
@@ -140,7 +142,7 @@ proof fn step_rules_out_trouble(
   pair: Pair,
   step: Step,
   value: Value,
-  reason: Reason,
+  reason: reason.Reason,
 ) {
   require is_step(comparison, pair, step), is_valid(comparison.older.nodes, pair.older, value)
   claim not is_trouble(comparison, pair, value, reason)

@@ -6,7 +6,8 @@ import ./graph { InvalidValue }
 import ./identity { changes_nothing, reads_as_itself }
 import ./reading { graphs_read_as_described, is_reading }
 import ./rules { Comparison, Pair, reading_is_valid }
-import ./step { Step, is_step }
+import ./spec/step_rules { is_step }
+import ./step { Step }
 import ./value { Value }
 
 pub type Plan {

@@ -1,5 +1,6 @@
 // Visits every pair of types that reading an old value can come to, nearest first.
 
+import ./compare { compare }
 import ./example {
   Arrival, Example, arrives, can_hold, depth_of, example_of, is_example, is_trail, pair_at,
 }
@@ -9,7 +10,8 @@ import ./nearest {
 }
 import ./plan { Plan, is_for, is_plan, refers_to }
 import ./rules { Comparison, Pair }
-import ./step { Step, compare, is_step }
+import ./spec/step_rules { is_step }
+import ./step { Step }
 import ./value { Part }
 import ./wrap { find_inner_pair }
 

@@ -5,7 +5,8 @@ import ./plan { Plan, is_plan }
 import ./rules { Comparison, Pair, share_a_case, sources_of, target_of }
 import ./samples { valid_value_has_sample }
 import ./schema { marked_field_has_no_default }
-import ./step { Step, is_step }
+import ./spec/step_rules { is_step }
+import ./step { Step }
 import ./value { Value, weight_of_record }
 
 // The two compare the same graphs and catch-alls, but the new schema in `plain` has no marks.

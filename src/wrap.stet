@@ -4,32 +4,9 @@ import ./graph { Cases, FieldNode, Node, TypeId }
 import ./marks { Mark, marked_type }
 import ./rules { Comparison, Pair, content_of, share_a_case, share_a_field }
 import ./samples { Sample }
+import ./spec/step_rules { is_wrap_step }
+import ./step { WrapStep }
 import ./value { Value }
-
-// The whole old value is converted by `inner`'s step, and goes where `mark` says. If that's in a
-// field, `defaults` has all of the record's fields in order, with none for the marked one.
-pub data WrapStep { mark: Mark, inner: Pair, defaults: Map<Text, Value?> = Map() }
-
-pub spec fn is_wrap_step(comparison: Comparison, pair: Pair, step: WrapStep) -> Bool {
-  comparison.inner_pair(pair) == step.inner
-    and comparison.newer.marks.get(pair.newer) == step.mark
-    and match (comparison.newer.nodes[pair.newer], step.mark) {
-      (:record(fields), :field(marked)) => are_defaults(fields, marked, step.defaults)
-      else => step.defaults.is_empty()
-    }
-}
-
-pub spec fn are_defaults(
-  fields: Map<Text, FieldNode>,
-  marked: Text,
-  defaults: Map<Text, Value?>,
-) -> Bool {
-  (every name, _ in fields { defaults.has(name) }) and every name, default in defaults {
-    fields.get(name) is some(field)
-      and (default is none) == (name == marked)
-      and (name == marked or identical(default, field.default))
-  }
-}
 
 // Returns the pair that reads the old value inside the wrapper, or none if it isn't wrapped.
 pub fn find_inner_pair(comparison: Comparison, pair: Pair) -> Pair? {

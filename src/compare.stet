@@ -1,15 +1,16 @@
 // Compares one old type with one new type, without looking inside their children.
 
 import ./graph { Cases, FieldNode, Node }
-import ./marks { Mark }
+import ./matching {
+  Wrapping, are_variants_of, find_catcher, find_sources, find_target, find_wrapping,
+}
 import ./primitive { Primitive }
 import ./reason { Reason, Trouble }
-import ./rules { Comparison, Pair, sources_of }
+import ./rules { Comparison, Pair }
 import ./schema { marked_field_has_no_default }
 import ./spec/step_rules { are_dropped, is_case_step, is_field_step, is_outcome, reads_field }
 import ./step { CaseStep, FieldStep, Outcome, RecordStep, WrapStep }
 import ./value { Value }
-import ./wrap { find_inner_pair, has_shared_case }
 
 pub fn compare(comparison: Comparison, pair: Pair) -> Outcome {
   proved require comparison.has(pair)
@@ -18,10 +19,9 @@ pub fn compare(comparison: Comparison, pair: Pair) -> Outcome {
   sample = comparison.older.samples[pair.older] else return :step(:no_values)
   old_node = comparison.older.nodes[pair.older]
   new_node = comparison.newer.nodes[pair.newer]
-  if comparison.newer.marks.get(pair.newer) is some(mark)
-      and find_inner_pair(comparison, pair) is some(inner) {
+  if find_wrapping(comparison, pair) is some(wrapping) {
     proof marked_field_has_no_default(comparison.newer, pair.newer)
-    return compare_wrapper(new_node, mark, inner, sample.value)
+    return compare_wrapper(new_node, wrapping, sample.value)
   }
 
   match (old_node, new_node) {
@@ -36,9 +36,9 @@ pub fn compare(comparison: Comparison, pair: Pair) -> Outcome {
   }
 }
 
-fn compare_wrapper(wrapper: Node, mark: Mark, inner: Pair, sample: Value) -> Outcome {
+fn compare_wrapper(wrapper: Node, wrapping: Wrapping, sample: Value) -> Outcome {
   var defaults = Map<Text, Value?>()
-  if wrapper is :record(fields) and mark is :field(marked) {
+  if wrapper is :record(fields) and wrapping.mark is :field(marked) {
     for name, field in fields {
       invariant every done, _ in fields { _rest.has(done) or defaults.has(done) }
       invariant every done, default in defaults {
@@ -55,7 +55,7 @@ fn compare_wrapper(wrapper: Node, mark: Mark, inner: Pair, sample: Value) -> Out
     }
   }
 
-  :step(:wrap(WrapStep { mark, inner, defaults }))
+  :step(:wrap(WrapStep { mark: wrapping.mark, inner: wrapping.inner, defaults }))
 }
 
 fn compare_primitives(comparison: Comparison, source: Primitive, target: Primitive) -> Outcome {
@@ -96,14 +96,6 @@ fn compare_records(
   :step(:record(RecordStep { fields, dropped }))
 }
 
-fn find_sources(name: Text, field: FieldNode, old_fields: Map<Text, FieldNode>) -> List<Text> {
-  claim result == sources_of(name, field, old_fields)
-
-  var sources = field.aliases.filter(alias => old_fields.has(alias))
-  if old_fields.has(name) { sources.insert(0, name) }
-  sources
-}
-
 fn find_dropped(old_fields: Map<Text, FieldNode>, steps: Map<Text, FieldStep>) -> List<Text> {
   claim are_dropped(old_fields, steps, result)
 
@@ -130,27 +122,22 @@ fn compare_variants(
   old_cases: Cases,
   new_cases: Cases,
 ) -> Outcome {
-  proved require comparison.has(pair)
+  proved require are_variants_of(comparison, pair, old_cases, new_cases)
 
-  catcher = find_catcher(comparison, pair)
+  catcher = find_catcher(comparison, pair, old_cases, new_cases)
   var cases = Map<Text, CaseStep>()
   for name, older in old_cases.payloads {
     invariant every done, step in cases {
       is_case_step(comparison, pair, old_cases, new_cases, done, step)
     }
 
-    invariant every done, payload in old_cases.payloads {
-      _rest.has(done) or cases.has(done) or comparison.older.samples[payload] is none
+    invariant every done, old_payload in old_cases.payloads {
+      _rest.has(done) or cases.has(done) or comparison.older.samples[old_payload] is none
     }
 
-    new_name = if new_cases.payloads.has(name) {
-      name
-    } else {
-      new_cases.aliases.get(name) else name
-    }
-
-    if new_cases.payloads.get(new_name) is some(newer) {
-      cases[name] = CaseStep { new_name, payload: Pair { older, newer } }
+    if find_target(name, new_cases) is some(target) {
+      payload = Pair { older, newer: target.payload }
+      cases[name] = CaseStep { new_name: target.name, payload }
     } else if comparison.older.samples[older] is some(sample) {
       catch_all = catcher else {
         value = Value.case_of(name, sample.value)
@@ -162,15 +149,4 @@ fn compare_variants(
   }
 
   :step(:variant(cases))
-}
-
-// Returns the catch-all that takes this pair's unanswered cases, if one does.
-fn find_catcher(comparison: Comparison, pair: Pair) -> Text? {
-  proved require comparison.has(pair)
-  claim result == comparison.catch_all(pair)
-
-  catch_all = try comparison.newer.catch_alls.get(pair.newer)
-  :variant(old_cases) = comparison.older.nodes[pair.older] else return none
-  :variant(new_cases) = comparison.newer.nodes[pair.newer] else return none
-  if has_shared_case(old_cases, new_cases, comparison.older.samples) { catch_all } else { none }
 }

@@ -6,9 +6,8 @@ import ./primitive { widened }
 import ./rules { Comparison, Pair }
 import ./samples { valid_value_has_sample }
 import ./spec/step_rules { is_step, is_wrap_step }
-import ./step { Step }
+import ./step { Step, WrapStep }
 import ./value { Value, weight_of_record }
-import ./wrap { wrapped }
 
 // An old value, and the pair whose step converts it.
 data Job { pair: Pair, value: Value }
@@ -132,6 +131,34 @@ fn wrap_all(
   }
 
   output
+}
+
+fn wrapped(
+  step: WrapStep,
+  take content: Value,
+  comparison: ProofOnly<Comparison>,
+  pair: ProofOnly<Pair>,
+) -> Value {
+  proved require is_wrap_step(comparison, pair, step)
+  claim identical(comparison.content(pair, result), some(content))
+
+  match step.mark {
+    :list => Value.list_of([content])
+    :case(name) => Value.case_of(name, content)
+    :field(_) => {
+      var entries = Map<Text, Value>()
+      for name, default in step.defaults {
+        invariant every done, _ in step.defaults { _rest.has(done) or entries.has(done) }
+        invariant every done, entry in entries {
+          step.defaults.get(done) is some(listed) and identical(entry, listed else content)
+        }
+
+        entries[name] = default else content
+      }
+
+      :record(Frozen.of(entries))
+    }
+  }
 }
 
 // The rest of this file is for the proof.

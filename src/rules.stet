@@ -69,14 +69,14 @@ pub spec fn Comparison.inner_pair(self, pair: Pair) -> Pair? {
 
   if not @has(pair) { return none }
   inner = try inner_of(@newer.nodes, @newer.marks, pair.newer)
-  have_anything_in_common = match (@older.nodes[pair.older], @newer.nodes[pair.newer]) {
-    (:list(_), :list(_)) => true
-    (:record(older), :record(newer)) => share_a_field(older, newer)
-    (:variant(older), :variant(newer)) => share_a_case(older, newer, @older.samples)
-    else => false
+  have_nothing_in_common = match (@older.nodes[pair.older], @newer.nodes[pair.newer]) {
+    (:list(_), :list(_)) => false
+    (:record(older), :record(newer)) => not share_a_field(older, newer)
+    (:variant(older), :variant(newer)) => not share_a_case(older, newer, @older.samples)
+    else => true
   }
 
-  if have_anything_in_common { none } else { Pair { older: pair.older, newer: inner } }
+  if have_nothing_in_common { Pair { older: pair.older, newer: inner } } else { none }
 }
 
 // This falls with each wrap, which shows that wrapping ends.

@@ -5,6 +5,7 @@ import ./example {
   Arrival, Example, arrives, can_hold, depth_of, example_of, is_example, is_trail, pair_at,
 }
 import ./identity { changes_nothing, is_mirror, type_is_not_wrapped_in_itself, type_matches_itself }
+import ./matching { Wrapping, find_wrapping }
 import ./nearest {
   has_inner_pairs, has_no_shortcuts, is_breadth_first, is_nearest, is_within, nothing_breaks_sooner,
 }
@@ -13,7 +14,6 @@ import ./rules { Comparison, Pair }
 import ./spec/step_rules { is_step }
 import ./step { Step }
 import ./value { Part }
-import ./wrap { find_inner_pair }
 
 pub type Verdict = compatible(Plan) | breaking(Example)
 
@@ -161,7 +161,7 @@ fn visit(
   depth: ProofOnly<Int> = proof_only(depth_of(arrival))
   trail[pair] = arrival
   var outer = pair
-  while find_inner_pair(comparison, outer) is some(inner) and not trail.has(inner) {
+  while find_wrapping(comparison, outer) is some(Wrapping { inner, .. }) and not trail.has(inner) {
     invariant trail.size > (old trail).size and trail.key_at(trail.size - 1) == outer
     invariant has_inner_pairs(comparison, trail, outer) and is_no_deeper(trail, depth)
     invariant extends(trail, old trail, depth) and is_within(trail, pair, depth)

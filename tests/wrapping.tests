@@ -1,10 +1,10 @@
-import ./description { Definition, Field, Type }
-import /tests/helpers {
+// Wrapping old values in a marked list, case or field.
+
+import evolution { Field, Schema, Type, Value, Widenings }
+import ./helpers {
   breakage, case, define, endless, field, int32, int8, marked_case, marked_field, optional, text,
   upgrade,
 }
-import ./primitive { Widenings }
-import ./schema { Schema }
 
 fn record_with(name: Str, type: Type) -> Schema { Schema.new(:record([field(name, type)])) }
 

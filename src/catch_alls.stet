@@ -3,8 +3,7 @@
 
 import ./description { MalformedSchema, Type }
 import ./graph { Node, TypeId }
-import ./resolve { Origin, parents_come_first, place_of }
-import ./spelling { spelled }
+import ./places { Origin, Places }
 
 pub spec fn has_one_catch_all_at_most(type: Type) -> Bool {
   :variant(cases) = type else return true
@@ -28,8 +27,8 @@ pub spec fn are_catch_alls_of(catch_alls: Map<TypeId, Text>, types: [Type]) -> B
   every id, type in types { is_catch_all_of(catch_alls.get(id), type) }
 }
 
-pub fn find_catch_all(type: Type, id: TypeId, origins: [Origin]) -> Text? fails MalformedSchema {
-  proved require parents_come_first(origins) and id < origins.size
+pub fn find_catch_all(type: Type, id: TypeId, places: Places) -> Text? fails MalformedSchema {
+  proved require id < places.size()
   claim succeeds == has_one_catch_all_at_most(type)
   claim if succeeds { is_catch_all_of(result, type) }
 
@@ -38,8 +37,7 @@ pub fn find_catch_all(type: Type, id: TypeId, origins: [Origin]) -> Text? fails 
   for case in cases {
     if not case.is_catch_all { continue }
     if found is some(first) {
-      place = place_of(origins, origins[id])
-      fail MalformedSchema { place, fault: :two_catch_alls(first, case.name) }
+      fail MalformedSchema { place: places.of_type(id), fault: :two_catch_alls(first, case.name) }
     }
 
     found = case.name
@@ -63,15 +61,15 @@ pub spec fn catch_alls_are_empty(nodes: [Node], catch_alls: Map<TypeId, Text>) -
 }
 
 // This waits for the whole graph, since a payload may be a name.
-pub fn refuse_catch_all_payloads(nodes: [Node], catch_alls: Map<TypeId, Text>, origins: [Origin])
+pub fn refuse_catch_all_payloads(nodes: [Node], catch_alls: Map<TypeId, Text>, places: Places)
     fails MalformedSchema {
-  proved require nodes.size == origins.size and parents_come_first(origins)
+  proved require nodes.size == places.size()
   claim succeeds == catch_alls_are_empty(nodes, catch_alls)
 
   for id, node in nodes {
     name = catch_alls.get(id) else continue
     if not carries_nothing(nodes, node, name) {
-      place = "{place_of(origins, origins[id])}:{spelled(name)}"
+      place = places.of(Origin.case(id, name))
       fail MalformedSchema { place, fault: :catch_all_payload }
     }
   }

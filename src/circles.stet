@@ -3,7 +3,7 @@
 import ./description { MalformedSchema }
 import ./graph { Node, TypeId, is_closed }
 import ./marks { Mark, marked_type }
-import ./resolve { Origin, parents_come_first, place_of }
+import ./places { Places }
 
 // The type behind this one's mark, if it has one.
 pub spec fn inner_of(nodes: [Node], marks: Map<TypeId, Mark>, id: TypeId) -> TypeId? {
@@ -41,13 +41,9 @@ pub spec fn rank_of(ranks: Map<TypeId, Size>, id: TypeId) -> Int {
 }
 
 // Lists the wrappers, each after the one behind its mark. No mark is followed twice.
-pub fn rank_wrappers(
-  nodes: [Node],
-  marks: Map<TypeId, Mark>,
-  origins: [Origin],
-) -> Map<TypeId, Size> fails MalformedSchema {
-  proved require is_closed(nodes) and nodes.size == origins.size
-  proved require parents_come_first(origins)
+pub fn rank_wrappers(nodes: [Node], marks: Map<TypeId, Mark>, places: Places) -> Map<TypeId, Size>
+    fails MalformedSchema {
+  proved require is_closed(nodes) and nodes.size == places.size()
   claim if succeeds { are_ranks(nodes, marks, result) }
   claim succeeds == has_no_circles(nodes, marks)
 
@@ -57,7 +53,7 @@ pub fn rank_wrappers(
     invariant every done in 0..start { is_settled(nodes, marks, ranks, done) }
 
     if not marks.has(start) { continue }
-    chain = unranked_chain(nodes, marks, origins, ranks, start)
+    chain = unranked_chain(nodes, marks, places, ranks, start)
     spec before = ranks
     for at, id in reverse chain {
       invariant are_in_order(nodes, marks, ranks)
@@ -79,12 +75,12 @@ pub fn rank_wrappers(
 fn unranked_chain(
   nodes: [Node],
   marks: Map<TypeId, Mark>,
-  origins: [Origin],
+  places: Places,
   ranks: Map<TypeId, Size>,
   start: TypeId,
 ) -> List<TypeId> {
-  proved require is_closed(nodes) and nodes.size == origins.size
-  proved require parents_come_first(origins) and start < nodes.size
+  proved require is_closed(nodes) and nodes.size == places.size()
+  proved require start < nodes.size
   claim if fails { not has_no_circles(nodes, marks) }
   claim if succeeds {
     result.all_distinct(id => id)
@@ -118,7 +114,7 @@ fn unranked_chain(
       }
 
       prove not ends(nodes, marks, id)
-      fail MalformedSchema { place: place_of(origins, origins[id]), fault: :circular_marks }
+      fail MalformedSchema { place: places.of_type(id), fault: :circular_marks }
     }
 
     seen.add(id)

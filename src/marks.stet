@@ -3,8 +3,7 @@
 
 import ./description { MalformedSchema, Type }
 import ./graph { Node, TypeId }
-import ./resolve { Origin, parents_come_first, place_of }
-import ./spelling { spelled }
+import ./places { Origin, Places }
 
 // Where a wrapper puts an old value: in a list of one item, or in this field or case.
 pub type Mark = list | field(Text) | case(Text)
@@ -56,8 +55,8 @@ pub spec fn are_marks_of(marks: Map<TypeId, Mark>, types: [Type]) -> Bool {
   every id, type in types { is_mark_of(marks.get(id), type) }
 }
 
-pub fn find_mark(type: Type, id: TypeId, origins: [Origin]) -> Mark? fails MalformedSchema {
-  proved require parents_come_first(origins) and id < origins.size
+pub fn find_mark(type: Type, id: TypeId, places: Places) -> Mark? fails MalformedSchema {
+  proved require id < places.size()
   claim succeeds == is_well_marked(type)
   claim if succeeds { is_mark_of(result, type) }
 
@@ -68,9 +67,9 @@ pub fn find_mark(type: Type, id: TypeId, origins: [Origin]) -> Mark? fails Malfo
     :record(fields) => {
       for field in fields {
         if not field.is_wrapper { continue }
-        note_mark(edit marked, field.name, id, origins)
+        note_mark(edit marked, field.name, id, places)
         if field.default is not none {
-          place = "{place_of(origins, origins[id])}.{spelled(field.name)}"
+          place = places.of(Origin.field(id, field.name))
           fail MalformedSchema { place, fault: :marked_default }
         }
       }
@@ -79,7 +78,7 @@ pub fn find_mark(type: Type, id: TypeId, origins: [Origin]) -> Mark? fails Malfo
     }
     :variant(cases) => {
       for case in cases {
-        if case.is_wrapper { note_mark(edit marked, case.name, id, origins) }
+        if case.is_wrapper { note_mark(edit marked, case.name, id, places) }
       }
 
       :case(try marked)
@@ -87,11 +86,11 @@ pub fn find_mark(type: Type, id: TypeId, origins: [Origin]) -> Mark? fails Malfo
   }
 }
 
-fn note_mark(edit marked: Text?, name: Text, id: TypeId, origins: [Origin]) {
-  proved require parents_come_first(origins) and id < origins.size
+fn note_mark(edit marked: Text?, name: Text, id: TypeId, places: Places) {
+  proved require id < places.size()
 
   if marked is some(first) {
-    fail MalformedSchema { place: place_of(origins, origins[id]), fault: :two_marks(first, name) }
+    fail MalformedSchema { place: places.of_type(id), fault: :two_marks(first, name) }
   }
 
   marked = name

@@ -4,7 +4,7 @@
 import ./description { Case, Field, MalformedSchema }
 import ./faithful { are_same_aliases }
 import ./graph { TypeId }
-import ./resolve { Origin, parents_come_first, place_of }
+import ./places { Places }
 
 // A field or a case.
 pub data Member { name: Text, aliases: List<Text> }
@@ -29,9 +29,10 @@ spec fn clash(member: Member, other: Member) -> Bool {
     or any alias in member.aliases { alias == other.name or other.aliases.has(alias) }
 }
 
-// Every member's name is added in order, and then every member's aliases.
+// Every member's name is added in order, and then every member's aliases. `id` is the record's or
+// the variant's.
 pub data Names {
-  of_type: TypeId,
+  id: TypeId,
   members: ProofOnly<List<Member>>,
   own: Set<Text> = Set(),
   aliases: Map<Text, Text> = Map(),
@@ -64,16 +65,13 @@ spec fn Names.lead_to(self, aliases: [Text], name: Str) -> Bool {
   every alias in aliases { alias == name or @aliases.get(alias) == name }
 }
 
-pub fn Names.add(edit self, name: Str, origins: [Origin], at: ProofOnly<Size>) {
-  proved require parents_come_first(origins) and @of_type < origins.size
+pub fn Names.add(edit self, name: Str, places: Places, at: ProofOnly<Size>) {
+  proved require @id < places.size()
   proved require at < @members.size and @members[at].name == name and @has_names(at)
   claim if succeeds { @has_names(at + 1) } else { not are_apart(@members) }
 
   if @own.has(name) {
-    fail MalformedSchema {
-      place: place_of(origins, origins[@of_type]),
-      fault: :duplicate_name(name),
-    }
+    fail MalformedSchema { place: places.of_type(@id), fault: :duplicate_name(name) }
   }
 
   @own.add(name)
@@ -84,10 +82,10 @@ pub fn Names.add_aliases(
   edit self,
   name: Str,
   aliases: [Text],
-  origins: [Origin],
+  places: Places,
   at: ProofOnly<Size>,
 ) -> List<Text> {
-  proved require parents_come_first(origins) and @of_type < origins.size
+  proved require @id < places.size()
   proved require at < @members.size
     and @members[at].name == name
     and @members[at].aliases == aliases
@@ -113,8 +111,7 @@ pub fn Names.add_aliases(
 
     if alias == name or @aliases.get(alias) == name { continue }
     if @own.has(alias) or @aliases.has(alias) {
-      place = place_of(origins, origins[@of_type])
-      fail MalformedSchema { place, fault: :ambiguous_alias(alias) }
+      fail MalformedSchema { place: places.of_type(@id), fault: :ambiguous_alias(alias) }
     }
 
     @aliases[alias] = name

@@ -10,37 +10,29 @@ import ./graph { Cases, FieldNode, Node, TypeId, aliases_are_not_names, is_close
 import ./marks { Mark, are_marks_of, find_mark, is_mark_of }
 import ./members { Names, added_members_are_apart, are_apart, case_members, field_members }
 import ./names { definition_of, name_means_its_definition, shape_named, followed, synonym_count }
-import ./spelling { spelled }
+import ./places { Origin, Places, place_of_definition }
 import ./well_formed { are_sound, are_well_formed, covers_definitions, is_sound, is_well_formed }
-
-// Where a type was written: at the top of a description, or inside an earlier type.
-pub data Origin { parent: TypeId?, label: Text }
-
-pub spec fn parents_come_first(origins: [Origin]) -> Bool {
-  every id, origin in origins { (origin.parent else -1) < id }
-}
 
 pub data Resolved {
   root: TypeId,
   nodes: List<Node>,
   marks: Map<TypeId, Mark>,
   catch_alls: Map<TypeId, Text>,
-  origins: List<Origin>,
+  places: Places,
   types: ProofOnly<List<Type>>,
 }
 
 // Types are numbered as they're found, and become nodes in that order.
 type Numbering {
   named: Map<Text, TypeId>,
-  origins: List<Origin>,
+  places: Places,
   waiting: Deque<Type>,
   definitions: ProofOnly<List<Definition>>,
   // Every type that has a number, of which the last are those that are waiting.
   types: ProofOnly<List<Type>>,
 }
-  claim @types.size == @origins.size and ends_with(@types, @waiting.items())
+  claim @types.size == @places.size() and ends_with(@types, @waiting.items())
   claim every type in @types { type is not :named(_) }
-  claim parents_come_first(@origins)
   claim are_numbered(@definitions, @types, @named)
   claim every definition in @definitions { @named.has(definition.name) }
 
@@ -56,10 +48,8 @@ spec fn are_numbered(definitions: [Definition], types: [Type], named: Map<Text, 
 }
 
 pub fn resolve(take root: Type, take definitions: List<Definition>) -> Resolved {
-  claim if succeeds { result.root < result.nodes.size == result.origins.size }
-  claim if succeeds {
-    is_closed(result.nodes) and parents_come_first(result.origins)
-  }
+  claim if succeeds { result.root < result.nodes.size == result.places.size() }
+  claim if succeeds { is_closed(result.nodes) }
 
   claim if succeeds {
     every node in result.nodes { aliases_are_not_names(node) }
@@ -78,11 +68,11 @@ pub fn resolve(take root: Type, take definitions: List<Definition>) -> Resolved 
 
   var numbering = number_definitions(definitions), nodes = List<Node>()
   var marks = Map<TypeId, Mark>(), catch_alls = Map<TypeId, Text>()
-  root_id = numbering.id_of(root, Origin { parent: none, label: "$" })
+  root_id = numbering.id_of(root, Origin.root())
   while numbering.waiting.pop_front() is some(type) {
-    invariant root_id < numbering.origins.size == nodes.size + numbering.waiting.size
+    invariant root_id < numbering.places.size() == nodes.size + numbering.waiting.size
     invariant every node in nodes {
-      refers_below(node, numbering.origins.size) and aliases_are_not_names(node)
+      refers_below(node, numbering.places.size()) and aliases_are_not_names(node)
     }
 
     invariant if is_well_formed(old root, old definitions) { numbering.has_sound_types() }
@@ -100,8 +90,8 @@ pub fn resolve(take root: Type, take definitions: List<Definition>) -> Resolved 
 
     spec earlier: List<Type> = numbering.types
     prove identical(earlier[nodes.size], type)
-    if find_mark(type, nodes.size, numbering.origins) is some(mark) { marks[nodes.size] = mark }
-    if find_catch_all(type, nodes.size, numbering.origins) is some(name) {
+    if find_mark(type, nodes.size, numbering.places) is some(mark) { marks[nodes.size] = mark }
+    if find_catch_all(type, nodes.size, numbering.places) is some(name) {
       catch_alls[nodes.size] = name
     }
 
@@ -121,22 +111,22 @@ pub fn resolve(take root: Type, take definitions: List<Definition>) -> Resolved 
     marks,
     catch_alls,
     types: numbering.types,
-    origins: take numbering.origins,
+    places: take numbering.places,
   }
 }
 
 // A definition that's only another name, as in `Id = Count`, shares that type's number.
 fn number_definitions(take definitions: List<Definition>) -> Numbering {
-  claim if succeeds { result.origins.size == result.waiting.size }
+  claim if succeeds { result.places.size() == result.waiting.size }
   claim if succeeds { identical(result.definitions, definitions) }
   claim if succeeds { covers_definitions(definitions, result.types) }
   claim if are_well_formed(definitions) { succeeds and result.has_sound_types() }
 
   spec written = definitions
   var named = Map<Text, TypeId>(), synonyms = Map<Text, Text>()
-  var origins = List<Origin>(), waiting = Deque<Type>()
+  var places = Places.new(), waiting = Deque<Type>()
   for at, definition in take definitions {
-    invariant origins.size == waiting.size and parents_come_first(origins)
+    invariant places.size() == waiting.size
     invariant every numbered in waiting.items() { numbered is not :named(_) }
     invariant every done in written[..at] { named.has(done.name) or synonyms.has(done.name) }
     invariant are_numbered(written, waiting.items(), named)
@@ -154,15 +144,14 @@ fn number_definitions(take definitions: List<Definition>) -> Numbering {
 
     Definition { name, type } = take definition
     if named.has(name) or synonyms.has(name) {
-      fail MalformedSchema { place: spelled(name), fault: :duplicate_type }
+      fail MalformedSchema { place: place_of_definition(name), fault: :duplicate_type }
     }
 
     proof name_means_its_definition(written, name)
     if type is :named(other) {
       synonyms[name] = other
     } else {
-      named[name] = origins.size
-      origins.push(Origin { parent: none, label: spelled(name) })
+      named[name] = places.add(Origin.definition(name))
       waiting.push_back(type)
     }
   }
@@ -183,7 +172,7 @@ fn number_definitions(take definitions: List<Definition>) -> Numbering {
     name_means_its_definition(written, definition.name)
   }
 
-  Numbering { named, origins, waiting, definitions: proof_only(written), types }
+  Numbering { named, places, waiting, definitions: proof_only(written), types }
 }
 
 spec fn are_synonyms(definitions: [Definition], synonyms: Map<Text, Text>) -> Bool {
@@ -228,14 +217,14 @@ fn follow_synonyms(
     }
 
     next = synonyms.get(name) else fail MalformedSchema {
-      place: spelled(chain.last() else start),
+      place: place_of_definition(chain.last() else start),
       fault: :unknown_type(name),
     }
 
     chain.push(replace(edit name, next))
   }
 
-  fail MalformedSchema { place: spelled(start), fault: :circular_name }
+  fail MalformedSchema { place: place_of_definition(start), fault: :circular_name }
 }
 
 spec fn Numbering.work_left(self) -> Int { @waiting.items().sum(type => type.weight()) }
@@ -249,33 +238,32 @@ spec fn Numbering.can_take(self, type: Type) -> Bool {
 
 // Finding more types numbers each of them, and leaves it waiting.
 spec fn Numbering.grew_from(self, before: Numbering) -> Bool {
-  @origins.size - before.origins.size == @waiting.size - before.waiting.size >= 0
+  @places.size() - before.places.size() == @waiting.size - before.waiting.size >= 0
     and identical(@definitions, before.definitions)
     and starts_with(@types, before.types)
 }
 
 fn Numbering.id_of(edit self, take type: Type, take origin: Origin) -> TypeId {
-  proved require (origin.parent else -1) < @origins.size
-  claim if succeeds { result < @origins.size and @grew_from(old self) }
+  proved require (origin.parent else -1) < @places.size()
+  claim if succeeds { result < @places.size() and @grew_from(old self) }
   claim if succeeds { stands_for(@definitions, @types, result, type) }
   claim if (old self).can_take(type) { succeeds and @has_sound_types() }
   claim @work_left() <= (old self).work_left() + (old type).weight()
 
   if type is :named(name) {
     return @named.get(name)
-      else fail MalformedSchema { place: place_of(@origins, origin), fault: :unknown_type(name) }
+      else fail MalformedSchema { place: @places.of(origin), fault: :unknown_type(name) }
   }
 
   @types = proof_only(@types + [type])
-  @origins.push(origin)
   @waiting.push_back(type)
-  @origins.size - 1
+  @places.add(origin)
 }
 
 fn Numbering.node_of(edit self, take type: Type, id: TypeId) -> Node {
-  proved require id < @origins.size and type is not :named(_)
+  proved require id < @places.size() and type is not :named(_)
   claim if succeeds {
-    refers_below(result, @origins.size) and aliases_are_not_names(result)
+    refers_below(result, @places.size()) and aliases_are_not_names(result)
   }
 
   claim if succeeds { @grew_from(old self) }
@@ -285,7 +273,7 @@ fn Numbering.node_of(edit self, take type: Type, id: TypeId) -> Node {
 
   match take type {
     :primitive(primitive) => :primitive(primitive)
-    :list(item) | :wrapper_list(item) => :list(@id_of(item, Origin { parent: id, label: "[]" }))
+    :list(item) | :wrapper_list(item) => :list(@id_of(item, Origin.item(id)))
     :record(fields) => :record(@fields_of(fields, id))
     :variant(cases) => :variant(@cases_of(cases, id))
     :named(_) => panic("a name is looked up, and never waits")
@@ -293,14 +281,14 @@ fn Numbering.node_of(edit self, take type: Type, id: TypeId) -> Node {
 }
 
 fn Numbering.fields_of(edit self, take fields: List<Field>, id: TypeId) -> Map<Text, FieldNode> {
-  proved require id < @origins.size
+  proved require id < @places.size()
   claim if succeeds { are_field_nodes(@definitions, @types, result, fields) }
   claim if succeeds { are_apart(field_members(fields)) }
   claim if (old self).can_take(:record(fields)) { succeeds and @has_sound_types() }
   claim if succeeds { @grew_from(old self) }
   claim if succeeds {
     every _, field in result {
-      field.type < @origins.size and every alias in field.aliases { not result.has(alias) }
+      field.type < @places.size() and every alias in field.aliases { not result.has(alias) }
     }
   }
 
@@ -309,14 +297,14 @@ fn Numbering.fields_of(edit self, take fields: List<Field>, id: TypeId) -> Map<T
   }
 
   spec members = field_members(fields)
-  var names = Names { of_type: id, members: proof_only(members) }, nodes = Map<Text, FieldNode>()
-  for at, field in fields { names.add(field.name, @origins, proof_only(at)) }
+  var names = Names { id, members: proof_only(members) }, nodes = Map<Text, FieldNode>()
+  for at, field in fields { names.add(field.name, @places, proof_only(at)) }
 
   for at, field in take fields {
     invariant @work_left()
       <= (old self).work_left() + (old fields)[..at].sum(done => done.type.weight())
     invariant every name, node in nodes {
-      node.type < @origins.size
+      node.type < @places.size()
         and names.own.has(name)
         and every alias in node.aliases { not names.own.has(alias) }
     }
@@ -329,8 +317,8 @@ fn Numbering.fields_of(edit self, take fields: List<Field>, id: TypeId) -> Map<T
     Field { name, type, default, aliases, .. } = take field
     prove not nodes.has(name)
     nodes[name] = FieldNode {
-      type: @id_of(type, Origin { parent: id, label: ".{spelled(name)}" }),
-      aliases: names.add_aliases(name, aliases, @origins, proof_only(at)),
+      type: @id_of(type, Origin.field(id, name)),
+      aliases: names.add_aliases(name, aliases, @places, proof_only(at)),
       default,
     }
   }
@@ -339,14 +327,14 @@ fn Numbering.fields_of(edit self, take fields: List<Field>, id: TypeId) -> Map<T
 }
 
 fn Numbering.cases_of(edit self, take cases: List<Case>, id: TypeId) -> Cases {
-  proved require id < @origins.size
+  proved require id < @places.size()
   claim if succeeds { are_payloads(@definitions, @types, result.payloads, cases) }
   claim if succeeds { are_case_aliases(result, cases) }
   claim if succeeds { are_apart(case_members(cases)) }
   claim if (old self).can_take(:variant(cases)) { succeeds and @has_sound_types() }
   claim if succeeds { @grew_from(old self) }
   claim if succeeds {
-    every _, payload in result.payloads { payload < @origins.size }
+    every _, payload in result.payloads { payload < @places.size() }
   }
 
   claim if succeeds {
@@ -354,11 +342,11 @@ fn Numbering.cases_of(edit self, take cases: List<Case>, id: TypeId) -> Cases {
   }
 
   spec members = case_members(cases)
-  var names = Names { of_type: id, members: proof_only(members) }, payloads = Map<Text, TypeId>()
+  var names = Names { id, members: proof_only(members) }, payloads = Map<Text, TypeId>()
   for at, case in cases {
     invariant identical(names.members, members) and names.has_names(at) and names.aliases.is_empty()
 
-    names.add(case.name, @origins, proof_only(at))
+    names.add(case.name, @places, proof_only(at))
   }
 
   for at, case in take cases {
@@ -369,27 +357,10 @@ fn Numbering.cases_of(edit self, take cases: List<Case>, id: TypeId) -> Cases {
 
     Case { name, payload, aliases, .. } = take case
     prove every earlier in 0..at { payloads.key_at(earlier) == members[earlier].name }
-    _ = names.add_aliases(name, aliases, @origins, proof_only(at))
-    payloads[name] = @id_of(payload, Origin { parent: id, label: ":{spelled(name)}" })
+    _ = names.add_aliases(name, aliases, @places, proof_only(at))
+    payloads[name] = @id_of(payload, Origin.case(id, name))
   }
 
   proof added_members_are_apart(names)
   Cases { payloads, aliases: take names.aliases }
-}
-
-// Says where a type was written, as in `Player.bag[]:potion`.
-pub fn place_of(origins: [Origin], origin: Origin) -> Text {
-  proved require parents_come_first(origins) and (origin.parent else -1) < origins.size
-  claim never panics
-
-  var labels: List<Text> = [origin.label], parent = origin.parent
-  while parent is some(id) {
-    decreases parent else -1
-
-    labels.push(origins[id].label)
-    parent = origins[id].parent
-    if parent is some(above) and above >= id { panic("a type is numbered after its parent") }
-  }
-
-  labels.reversed().join("")
 }

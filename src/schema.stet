@@ -9,9 +9,9 @@ import ./graph {
 }
 import ./marks { Mark, are_marks_of, is_mark_of }
 import ./meaning { graph_has_same_values, is_value_of }
-import ./resolve { Origin, Resolved, parents_come_first, place_of, resolve }
+import ./places { Origin, Places }
+import ./resolve { Resolved, resolve }
 import ./samples { Sample, are_samples, find_samples, valid_value_has_sample }
-import ./spelling { spelled }
 import ./value { Value }
 import ./well_formed { is_well_formed, only_faults_in_the_graph_are_left }
 
@@ -21,7 +21,7 @@ pub type Schema {
   internal readonly marks: Map<TypeId, Mark>,
   internal readonly catch_alls: Map<TypeId, Text>,
   internal readonly samples: List<Sample?>,
-  origins: List<Origin>,
+  places: Places,
   // What the user wrote, and the part of it that each node was made from.
   internal readonly description: ProofOnly<Description>,
   internal readonly types: ProofOnly<List<Type>>,
@@ -32,9 +32,8 @@ pub type Schema {
   claim are_marks_of(@marks, @types) and are_ranks(@nodes, @marks, @ranks)
   claim are_catch_alls_of(@catch_alls, @types) and catch_alls_are_empty(@nodes, @catch_alls)
   claim stands_for(@description.definitions, @types, @root, @description.root)
-  claim parents_come_first(@origins)
   claim are_samples(@nodes, @samples)
-  claim @root < @nodes.size == @origins.size and is_closed(@nodes)
+  claim @root < @nodes.size == @places.size() and is_closed(@nodes)
   claim every node in @nodes {
     aliases_are_not_names(node) and defaults_are_valid(@nodes, node)
   }
@@ -65,9 +64,9 @@ pub fn Schema.new(take root: Type, take definitions: List<Definition> = []) -> S
     description.root, description.definitions, resolved.root, resolved.types, resolved.nodes,
     resolved.marks, resolved.catch_alls,
   )
-  refuse_invalid_defaults(resolved.nodes, resolved.origins)
-  refuse_catch_all_payloads(resolved.nodes, resolved.catch_alls, resolved.origins)
-  ranks = rank_wrappers(resolved.nodes, resolved.marks, resolved.origins)
+  refuse_invalid_defaults(resolved.nodes, resolved.places)
+  refuse_catch_all_payloads(resolved.nodes, resolved.catch_alls, resolved.places)
+  ranks = rank_wrappers(resolved.nodes, resolved.marks, resolved.places)
   samples = find_samples(resolved.nodes)
   Schema {
     root: resolved.root,
@@ -75,15 +74,15 @@ pub fn Schema.new(take root: Type, take definitions: List<Definition> = []) -> S
     marks: resolved.marks,
     catch_alls: resolved.catch_alls,
     samples,
-    origins: resolved.origins,
+    places: resolved.places,
     description,
     types: resolved.types,
     ranks: proof_only(ranks),
   }
 }
 
-fn refuse_invalid_defaults(nodes: [Node], origins: [Origin]) fails MalformedSchema {
-  proved require is_closed(nodes) and origins.size == nodes.size and parents_come_first(origins)
+fn refuse_invalid_defaults(nodes: [Node], places: Places) fails MalformedSchema {
+  proved require is_closed(nodes) and places.size() == nodes.size
   claim succeeds == every node in nodes { defaults_are_valid(nodes, node) }
 
   for id, node in nodes {
@@ -91,7 +90,7 @@ fn refuse_invalid_defaults(nodes: [Node], origins: [Origin]) fails MalformedSche
     for name, field in fields {
       default = field.default else continue
       if find_invalid(nodes, field.type, default) is some(invalid) {
-        place = "{place_of(origins, origins[id])}.{spelled(name)}"
+        place = places.of(Origin.field(id, name))
         fail MalformedSchema { place, fault: :invalid_default(invalid) }
       }
     }
@@ -131,7 +130,7 @@ pub fn Schema.sample(self) -> Value? {
 pub fn Schema.place(self, id: TypeId) -> Text {
   require id < @nodes.size
 
-  place_of(@origins, @origins[id])
+  @places.of_type(id)
 }
 
 internal proof fn marked_field_has_no_default(schema: Schema, id: TypeId) {

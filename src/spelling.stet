@@ -12,3 +12,8 @@ pub fn is_plain(name: Str) -> Bool {
 pub fn spelled(name: Str) -> Text {
   if is_plain(name) { name } else { json.quote(name) }
 }
+
+// How a member follows its parent, in a place or a path.
+pub fn field_label(name: Str) -> Text { ".{spelled(name)}" }
+
+pub fn case_label(name: Str) -> Text { ":{spelled(name)}" }

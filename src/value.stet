@@ -2,7 +2,7 @@
 
 import codec
 import json
-import ./spelling { is_plain, spelled }
+import ./spelling { case_label, field_label, is_plain, spelled }
 
 // Children are Frozen, so a value can share its parts. The smallest value of a schema with n types
 // can have 2^n leaves, and sharing is what lets the checker return one as an example.
@@ -183,8 +183,8 @@ Part is Shown {
   fn text(self) -> Text {
     match self {
       :item(index) => "[{index}]"
-      :field(name) => ".{spelled(name)}"
-      :case(name) => ":{spelled(name)}"
+      :field(name) => field_label(name)
+      :case(name) => case_label(name)
     }
   }
 }

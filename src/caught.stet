@@ -4,7 +4,7 @@ import ./changes { changes_of, does }
 import ./plan { Plan, is_plan }
 import ./reading { node_is_as_written }
 import ./rules { Comparison, Pair }
-import ./samples { valid_value_has_sample }
+import ./spec/finite_values { finite_variant_has_finite_case, has_finite_values }
 import ./spec/step_rules { is_step }
 import ./step { Step }
 
@@ -14,7 +14,7 @@ spec fn is_unanswered(comparison: Comparison, pair: Pair, name: Text) -> Bool {
   comparison.older.nodes.get(pair.older) is some(:variant(old_cases))
     and comparison.newer.nodes.get(pair.newer) is some(:variant(new_cases))
     and old_cases.payloads.get(name) is some(payload)
-    and comparison.older.samples.get(payload) is some(some(_))
+    and has_finite_values(comparison.older, payload)
     and not new_cases.payloads.has(name)
     and not new_cases.aliases.has(name)
 }
@@ -37,17 +37,13 @@ pub proof fn just_unanswered_cases_are_caught(plan: Plan, pair: Pair, name: Text
 pub proof fn some_case_is_kept(plan: Plan, pair: Pair) {
   claim if plan.steps.get(pair) is some(:variant(cases)) {
     any _, case in cases {
-      case.payload is some(kept) and plan.comparison.older.samples.get(kept.older) is some(some(_))
+      case.payload is some(kept) and has_finite_values(plan.comparison.older, kept.older)
     }
   }
 
   step = plan.steps.get(pair) else return
   prove is_step(plan.comparison, pair, step)
-  older = plan.comparison.older
-  sample = older.samples[pair.older] else return
-  if older.nodes[pair.older] is :variant(old_cases) and sample.value is :case(name, payload) {
-    valid_value_has_sample(older.nodes, older.samples, old_cases.payloads[name], payload)
-  }
+  finite_variant_has_finite_case(plan.comparison.older, pair.older)
 }
 
 // The two compare the same graphs and marks, but the new schema in `plain` has no catch-alls.
@@ -98,12 +94,8 @@ proof fn step_needs_no_catch_all(plain: Comparison, catching: Comparison, pair: 
 
   claim is_step(plain, pair, step)
 
-  // The sample's case wasn't caught, so the two variants share it, and a mark wouldn't wrap them.
-  older = plain.older
-  sample = older.samples[pair.older] else return
-  if older.nodes[pair.older] is :variant(old_cases) and sample.value is :case(name, payload) {
-    valid_value_has_sample(older.nodes, older.samples, old_cases.payloads[name], payload)
-  }
-
+  // A case with finite values wasn't caught, so the variants share it, and a mark wouldn't wrap
+  // them.
+  finite_variant_has_finite_case(plain.older, pair.older)
   prove plain.inner_pair(pair) == catching.inner_pair(pair)
 }

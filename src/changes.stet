@@ -5,6 +5,7 @@ import ./plan { Plan }
 import ./primitive { Primitive }
 import ./rules { Pair }
 import ./schema { Schema }
+import ./spec/finite_values { has_finite_values }
 import ./spelling { spelled }
 import ./step { CaseStep, FieldStep, Step }
 import ./value { Value }
@@ -81,7 +82,7 @@ pub spec fn cases_read_as(
 }
 
 pub spec fn keeps_values(old_schema: Schema, case: CaseStep) -> Bool {
-  case.payload is some(pair) and old_schema.samples.get(pair.older) is some(some(_))
+  case.payload is some(pair) and has_finite_values(old_schema, pair.older)
 }
 
 // The change says what this pair's step does, and where the pair's types were written.
@@ -194,7 +195,7 @@ fn merges_of(old_schema: Schema, cases: Map<Text, CaseStep>) -> List<Action> {
     }
 
     case = cases.value_at(at)
-    if case.payload is some(pair) and old_schema.samples.get(pair.older) is some(some(_)) {
+    if case.payload is some(pair) and old_schema.has_finite_values(pair.older) {
       sources.get_or_insert(case.new_name, []).push(cases.key_at(at))
     }
   }

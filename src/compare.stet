@@ -8,6 +8,7 @@ import ./primitive { Primitive }
 import ./reason { Reason, Trouble }
 import ./rules { Comparison, Pair }
 import ./schema { marked_field_has_no_default }
+import ./spec/finite_values { has_finite_values }
 import ./spec/step_rules { are_dropped, is_case_step, is_field_step, is_outcome, reads_field }
 import ./step { CaseStep, FieldStep, Outcome, RecordStep, WrapStep }
 import ./value { Value }
@@ -16,22 +17,22 @@ pub fn compare(comparison: Comparison, pair: Pair) -> Outcome {
   proved require comparison.has(pair)
   claim is_outcome(comparison, pair, result)
 
-  sample = comparison.older.samples[pair.older] else return :step(:no_values)
+  sample = comparison.older.sample_of(pair.older) else return :step(:no_values)
   old_node = comparison.older.nodes[pair.older]
   new_node = comparison.newer.nodes[pair.newer]
   if find_wrapping(comparison, pair) is some(wrapping) {
     proof marked_field_has_no_default(comparison.newer, pair.newer)
-    return compare_wrapper(new_node, wrapping, sample.value)
+    return compare_wrapper(new_node, wrapping, sample)
   }
 
   match (old_node, new_node) {
     (:primitive(source), :primitive(target)) => compare_primitives(comparison, source, target)
     (:list(older), :list(newer)) => :step(:list(Pair { older, newer }))
-    (:record(older), :record(newer)) => compare_records(older, newer, sample.value)
+    (:record(older), :record(newer)) => compare_records(older, newer, sample)
     (:variant(older), :variant(newer)) => compare_variants(comparison, pair, older, newer)
     else => {
       reason: reason.Reason = :different_types(old_node.kind(), new_node.kind())
-      :trouble(Trouble { value: sample.value, reason })
+      :trouble(Trouble { value: sample, reason })
     }
   }
 }
@@ -132,17 +133,17 @@ fn compare_variants(
     }
 
     invariant every done, old_payload in old_cases.payloads {
-      _rest.has(done) or cases.has(done) or comparison.older.samples[old_payload] is none
+      _rest.has(done) or cases.has(done) or not has_finite_values(comparison.older, old_payload)
     }
 
     if find_target(name, new_cases) is some(target) {
       payload = Pair { older, newer: target.payload }
       cases[name] = CaseStep { new_name: target.name, payload }
-    } else if comparison.older.samples[older] is some(sample) {
-      catch_all = catcher else {
-        value = Value.case_of(name, sample.value)
-        return :trouble(Trouble { value, reason: :removed_case(name) })
-      }
+    } else if comparison.older.sample_of(older) is some(sample) {
+      catch_all = catcher else return :trouble(Trouble {
+        value: Value.case_of(name, sample),
+        reason: :removed_case(name),
+      })
 
       cases[name] = CaseStep { new_name: catch_all, payload: none }
     }

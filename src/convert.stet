@@ -4,7 +4,7 @@ import ./graph { is_valid }
 import ./plan { is_plan, refers_to }
 import ./primitive { widened }
 import ./rules { Comparison, Pair }
-import ./samples { valid_value_has_sample }
+import ./spec/finite_values { valid_value_shows_finite }
 import ./spec/step_rules { is_step, is_wrap_step }
 import ./step { Step, WrapStep }
 import ./value { Value, weight_of_record }
@@ -289,8 +289,6 @@ proof fn step_applies(comparison: Comparison, steps: Map<Pair, Step>, job: Job, 
     is_job(comparison, steps, child) and child.value.weight() < job.value.weight()
   }
 
-  older = comparison.older
-  valid_value_has_sample(older.nodes, older.samples, job.pair.older, job.value)
-
+  valid_value_shows_finite(comparison.older, job.pair.older, job.value)
   weight_of_record(job.value)
 }

@@ -3,6 +3,7 @@
 import ./graph { is_valid }
 import ./reason { Trouble }
 import ./rules { Comparison, Pair, sources_of, target_of }
+import ./spec/finite_values { has_finite_values }
 import ./spec/step_rules { is_trouble }
 import ./value { Part, Value, path_text }
 
@@ -116,7 +117,7 @@ pub fn pair_at(trail: Map<Pair, Arrival?>, at: Size) -> Pair {
 // The pair's old type has a value with this part, whatever the child is.
 pub spec fn can_hold(comparison: Comparison, pair: Pair, part: Part, child: Pair) -> Bool {
   descends(comparison, pair, part, child)
-    and comparison.older.samples[pair.older] is not none
+    and has_finite_values(comparison.older, pair.older)
     and if part is :item(index) { index == 0 }
 }
 
@@ -196,8 +197,9 @@ fn enclosing(
     :item(_) => Value.list_of([inner])
     :case(name) => Value.case_of(name, inner)
     :field(name) => {
-      sample = comparison.older.samples[pair.older] else panic("only a type with values is entered")
-      :record(others) = sample.value else panic("a field's parent is a record")
+      sample =
+        comparison.older.sample_of(pair.older) else panic("only a type with values is entered")
+      :record(others) = sample else panic("a field's parent is a record")
       var entries = copy others.value
       entries[name] = inner
       :record(Frozen.of(entries))

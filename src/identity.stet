@@ -3,7 +3,9 @@
 import ./graph { aliases_are_not_names, is_valid }
 import ./plan { is_plan, refers_to }
 import ./rules { Comparison, Pair, share_a_case, sources_of }
-import ./samples { Sample, valid_value_has_sample }
+import ./spec/finite_values {
+  finite_variant_has_finite_case, has_finite_values, valid_value_shows_finite,
+}
 import ./spec/step_rules { is_outcome, is_step, reads_field }
 import ./step { Outcome, Step }
 import ./value { Value, weight_of_record }
@@ -31,18 +33,17 @@ pub proof fn reads_as_itself(
   decreases value.weight()
   claim comparison.reads_as(pair, value, value)
 
-  older = comparison.older
   weight_of_record(value)
   prove is_step(comparison, pair, steps[pair]) and changes_nothing(steps[pair])
-  valid_value_has_sample(older.nodes, older.samples, pair.older, value)
-  match (older.nodes[pair.older], steps[pair], value) {
-    (_, :list(child), :list(items)) => {
+  valid_value_shows_finite(comparison.older, pair.older, value)
+  match (steps[pair], value) {
+    (:list(child), :list(items)) => {
       prove refers_to(steps[pair], child)
       prove every item in items { comparison.reads_as(child, item, item) } by {
         reads_as_itself(comparison, steps, child, item)
       }
     }
-    (_, :record(record), :record(entries)) => {
+    (:record(record), :record(entries)) => {
       prove every name, _ in entries {
         reads_field(record.fields, name) and record.fields.has(name)
       }
@@ -58,8 +59,7 @@ pub proof fn reads_as_itself(
         }
       }
     }
-    (:variant(old_cases), :variant(cases), :case(name, payload)) => {
-      valid_value_has_sample(older.nodes, older.samples, old_cases.payloads[name], payload)
+    (:variant(cases), :case(name, payload)) => {
       if cases[name].payload is some(child) {
         prove refers_to(steps[pair], child)
         reads_as_itself(comparison, steps, child, payload)
@@ -105,18 +105,12 @@ pub proof fn type_is_not_wrapped_in_itself(comparison: Comparison, pair: Pair) {
   require comparison.has(pair)
   claim if is_mirror(comparison)
       and pair.older == pair.newer
-      and comparison.older.samples[pair.older] is not none {
+      and has_finite_values(comparison.older, pair.older) {
     comparison.inner_pair(pair) is none
   }
 
-  older = comparison.older
-  match (older.nodes[pair.older], older.samples[pair.older]) {
-    (:record(fields), _) => {
-      prove every name, field in fields { sources_of(name, field, fields).has(name) }
-    }
-    (:variant(cases), some(Sample { value: :case(name, payload), .. })) => {
-      valid_value_has_sample(older.nodes, older.samples, cases.payloads[name], payload)
-    }
-    else => {}
+  finite_variant_has_finite_case(comparison.older, pair.older)
+  if comparison.older.nodes[pair.older] is :record(fields) {
+    prove every name, field in fields { sources_of(name, field, fields).has(name) }
   }
 }

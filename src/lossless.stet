@@ -5,8 +5,8 @@ import ./graph { is_valid }
 import ./plan { Plan, refers_to }
 import ./primitive { widening_merges_nothing }
 import ./rules { Pair }
-import ./samples { valid_value_has_sample }
 import ./schema { Schema }
+import ./spec/finite_values { valid_value_shows_finite }
 import ./spec/step_rules { is_step, reads_field }
 import ./step { CaseStep, Step }
 import ./value { Value, weight_of_record }
@@ -85,7 +85,7 @@ proof fn same_readings_have_same_source(
 
   (comparison, older, step) = (plan.comparison, plan.comparison.older, plan.steps[pair])
   prove is_step(comparison, pair, step) and does_no_harm(older, step)
-  valid_value_has_sample(older.nodes, older.samples, pair.older, a)
+  valid_value_shows_finite(older, pair.older, a)
   weight_of_record(new_a)
   match (step, a, b, new_a, new_b) {
     (:widen(source, target), _, _, _, _) => {
@@ -170,10 +170,8 @@ proof fn case_is_kept(
     and is_converted(plan, child, payload, new_payload)
 
   older = plan.comparison.older
-  if older.nodes[pair.older] is :variant(old_cases) {
-    valid_value_has_sample(older.nodes, older.samples, old_cases.payloads[name], payload)
-    prove not does(older, :variant(cases), :catch_case(name, cases[name].new_name))
-  }
+  valid_value_shows_finite(older, pair.older, Value.case_of(name, payload))
+  prove not does(older, :variant(cases), :catch_case(name, cases[name].new_name))
 }
 
 proof fn unmerged_case_has_one_source(

@@ -4,7 +4,7 @@
 import ./graph { Cases, FieldNode, Node, TypeId }
 import ./marks { Mark, marked_type }
 import ./rules { Comparison, Pair, share_a_case, share_a_field, sources_of, target_of }
-import ./samples { Sample }
+import ./schema { Schema }
 
 // The old fields that a new field answers to, by its name and then by its aliases. It stops looking
 // once it has `at_most` of them.
@@ -64,8 +64,7 @@ pub fn find_wrapping(comparison: Comparison, pair: Pair) -> Wrapping? {
   have_nothing_in_common = match (comparison.older.nodes[pair.older], new_node) {
     (:list(_), :list(_)) => false
     (:record(older), :record(newer)) => not has_shared_field(older, newer)
-    (:variant(older), :variant(newer)) =>
-      not has_shared_case(older, newer, comparison.older.samples)
+    (:variant(older), :variant(newer)) => not has_shared_case(older, newer, comparison.older)
     else => true
   }
 
@@ -96,7 +95,7 @@ pub fn find_catcher(
   claim result == comparison.catch_all(pair)
 
   catch_all = try comparison.newer.catch_alls.get(pair.newer)
-  if has_shared_case(old_cases, new_cases, comparison.older.samples) { catch_all } else { none }
+  if has_shared_case(old_cases, new_cases, comparison.older) { catch_all } else { none }
 }
 
 fn has_shared_field(old_fields: Map<Text, FieldNode>, new_fields: Map<Text, FieldNode>) -> Bool {
@@ -106,22 +105,21 @@ fn has_shared_field(old_fields: Map<Text, FieldNode>, new_fields: Map<Text, Fiel
 }
 
 // It goes through the smaller variant, so that a wide one isn't scanned for each of many wrappers.
-fn has_shared_case(old_cases: Cases, new_cases: Cases, samples: [Sample?]) -> Bool {
-  proved require every _, payload in old_cases.payloads { payload < samples.size }
-  claim result == share_a_case(old_cases, new_cases, samples)
+fn has_shared_case(old_cases: Cases, new_cases: Cases, old_schema: Schema) -> Bool {
+  claim result == share_a_case(old_cases, new_cases, old_schema)
 
   if old_cases.payloads.size <= new_cases.payloads.size + new_cases.aliases.size {
-    old_cases.payloads.any((name, _) => is_shared_case(name, old_cases, new_cases, samples))
+    old_cases.payloads.any((name, _) => is_shared_case(name, old_cases, new_cases, old_schema))
   } else {
-    new_cases.payloads.any((name, _) => is_shared_case(name, old_cases, new_cases, samples))
-      or new_cases.aliases.any((alias, _) => is_shared_case(alias, old_cases, new_cases, samples))
+    new_cases.payloads.any((name, _) => is_shared_case(name, old_cases, new_cases, old_schema))
+      or new_cases.aliases.any(
+        (alias, _) => is_shared_case(alias, old_cases, new_cases, old_schema)
+      )
   }
 }
 
-fn is_shared_case(name: Text, old_cases: Cases, new_cases: Cases, samples: [Sample?]) -> Bool {
-  proved require every _, payload in old_cases.payloads { payload < samples.size }
-
+fn is_shared_case(name: Text, old_cases: Cases, new_cases: Cases, old_schema: Schema) -> Bool {
   old_cases.payloads.get(name) is some(payload)
-    and samples[payload] is not none
+    and old_schema.has_finite_values(payload)
     and find_target(name, new_cases) is not none
 }

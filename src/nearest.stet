@@ -5,7 +5,7 @@ import ./graph { is_valid }
 import ./plan { refers_to }
 import ./reason
 import ./rules { Comparison, Pair }
-import ./samples { valid_value_has_sample }
+import ./spec/finite_values { has_finite_values, valid_value_shows_finite }
 import ./spec/step_rules { is_step, is_trouble }
 import ./step { Step }
 import ./value { Part, Value }
@@ -57,7 +57,7 @@ pub spec fn has_inner_pairs(
   every pair, arrival in trail {
     if open != pair
         and comparison.inner_pair(pair) is some(inner)
-        and comparison.older.samples[pair.older] is not none {
+        and has_finite_values(comparison.older, pair.older) {
       is_within(trail, inner, depth_of(arrival))
     }
   }
@@ -121,7 +121,7 @@ proof fn short_path_is_clear(
 
   step_rules_out_trouble(comparison, pair, steps[pair], value, reason)
   if comparison.inner_pair(pair) is some(inner) {
-    valid_value_has_sample(comparison.older.nodes, comparison.older.samples, pair.older, value)
+    valid_value_shows_finite(comparison.older, pair.older, value)
     short_path_is_clear(comparison, trail, steps, depth, inner, value, path, reason)
   }
 
@@ -147,11 +147,7 @@ proof fn step_rules_out_trouble(
   require is_step(comparison, pair, step), is_valid(comparison.older.nodes, pair.older, value)
   claim not is_trouble(comparison, pair, value, reason)
 
-  older = comparison.older
-  valid_value_has_sample(older.nodes, older.samples, pair.older, value)
-  if older.nodes[pair.older] is :variant(cases) and value is :case(name, payload) {
-    valid_value_has_sample(older.nodes, older.samples, cases.payloads[name], payload)
-  }
+  valid_value_shows_finite(comparison.older, pair.older, value)
 }
 
 proof fn step_covers_child(
@@ -167,7 +163,6 @@ proof fn step_covers_child(
   require descends(comparison, pair, part, child), identical(value.child(part), some(inner))
   claim refers_to(step, child) and is_valid(comparison.older.nodes, child.older, inner)
 
-  older = comparison.older
-  valid_value_has_sample(older.nodes, older.samples, pair.older, value)
-  valid_value_has_sample(older.nodes, older.samples, child.older, inner)
+  valid_value_shows_finite(comparison.older, pair.older, value)
+  valid_value_shows_finite(comparison.older, child.older, inner)
 }

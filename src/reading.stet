@@ -12,8 +12,8 @@ import ./meaning { graph_has_same_values, is_value_of }
 import ./names { shape_of }
 import ./primitive { widened }
 import ./rules { Comparison, Pair, content_of, share_a_case, share_a_field, sources_of, target_of }
-import ./samples { valid_value_has_sample }
 import ./schema { Schema }
+import ./spec/finite_values { has_finite_values, valid_value_shows_finite }
 import ./value { Value, weight_of_record }
 import ./well_formed { behind_mark, mark_leads_as_written }
 
@@ -416,23 +416,23 @@ proof fn cases_are_shared_as_written(
     comparison.newer.description.definitions, comparison.newer.types, new_nodes.payloads, new_cases,
   )
   require are_case_aliases(new_nodes, new_cases)
-  claim share_a_case(old_nodes, new_nodes, comparison.older.samples) == any source in old_cases {
+  claim share_a_case(old_nodes, new_nodes, comparison.older) == any source in old_cases {
     not has_no_values(comparison.older.description.definitions, source.payload)
       and any target in new_cases { answers_to(target.name, target.aliases, source.name) }
   }
 
   older = comparison.older
   prove every at, source in old_cases {
-    (older.samples[old_nodes.payloads.value_at(at)] is none)
-      == has_no_values(older.description.definitions, source.payload)
+    has_finite_values(older, old_nodes.payloads.value_at(at))
+      != has_no_values(older.description.definitions, source.payload)
   } by {
-    sample_is_as_described(older, old_nodes.payloads.value_at(at), source.payload)
+    finite_values_are_as_described(older, old_nodes.payloads.value_at(at), source.payload)
   }
 }
 
-proof fn sample_is_as_described(schema: Schema, id: Size, type: Type) {
+proof fn finite_values_are_as_described(schema: Schema, id: Size, type: Type) {
   require is_id_of(schema, id, type)
-  claim (schema.samples[id] is none) == has_no_values(schema.description.definitions, type)
+  claim has_finite_values(schema, id) != has_no_values(schema.description.definitions, type)
 
   definitions = schema.description.definitions
   if schema.samples[id] is some(sample) {
@@ -440,9 +440,7 @@ proof fn sample_is_as_described(schema: Schema, id: Size, type: Type) {
   } else {
     prove every value: Value { not is_value_of(definitions, type, value) } by {
       graph_has_same_values(definitions, schema.types, schema.nodes, id, type, value)
-      if is_value_of(definitions, type, value) {
-        valid_value_has_sample(schema.nodes, schema.samples, id, value)
-      }
+      if is_value_of(definitions, type, value) { valid_value_shows_finite(schema, id, value) }
     }
   }
 }

@@ -5,8 +5,8 @@ import ./circles { inner_of, rank_of }
 import ./graph { Cases, FieldNode, Node, TypeId, is_valid }
 import ./marks { Mark }
 import ./primitive { Primitive, Widenings, widened, widened_value_is_valid }
-import ./samples { Sample }
 import ./schema { Schema }
+import ./spec/finite_values { has_finite_values }
 import ./value { Part, Value, weight_of_record }
 
 pub data Comparison { older: Schema, newer: Schema, widenings: Widenings }
@@ -44,9 +44,9 @@ pub spec fn share_a_field(
 }
 
 // An old case with no finite values doesn't count.
-pub spec fn share_a_case(old_cases: Cases, new_cases: Cases, samples: [Sample?]) -> Bool {
+pub spec fn share_a_case(old_cases: Cases, new_cases: Cases, old_schema: Schema) -> Bool {
   any name, payload in old_cases.payloads {
-    samples.get(payload) is some(some(_)) and target_of(name, new_cases) is not none
+    has_finite_values(old_schema, payload) and target_of(name, new_cases) is not none
   }
 }
 
@@ -54,11 +54,7 @@ pub spec fn share_a_case(old_cases: Cases, new_cases: Cases, samples: [Sample?])
 pub spec fn Comparison.catch_all(self, pair: Pair) -> Text? {
   :variant(old_cases) = try @older.nodes.get(pair.older) else return none
   :variant(new_cases) = try @newer.nodes.get(pair.newer) else return none
-  if share_a_case(old_cases, new_cases, @older.samples) {
-    @newer.catch_alls.get(pair.newer)
-  } else {
-    none
-  }
+  if share_a_case(old_cases, new_cases, @older) { @newer.catch_alls.get(pair.newer) } else { none }
 }
 
 // If the old type is wrapped, this is the pair that reads its values inside the wrapper.
@@ -72,7 +68,7 @@ pub spec fn Comparison.inner_pair(self, pair: Pair) -> Pair? {
   have_nothing_in_common = match (@older.nodes[pair.older], @newer.nodes[pair.newer]) {
     (:list(_), :list(_)) => false
     (:record(older), :record(newer)) => not share_a_field(older, newer)
-    (:variant(older), :variant(newer)) => not share_a_case(older, newer, @older.samples)
+    (:variant(older), :variant(newer)) => not share_a_case(older, newer, @older)
     else => true
   }
 

@@ -12,6 +12,7 @@ import ./meaning { graph_has_same_values, is_value_of }
 import ./places { Origin, Places }
 import ./resolve { Resolved, resolve }
 import ./samples { Sample, are_samples, find_samples, valid_value_has_sample }
+import ./spec/finite_values { has_finite_values }
 import ./value { Value }
 import ./well_formed { is_well_formed, only_faults_in_the_graph_are_left }
 
@@ -123,7 +124,21 @@ pub fn Schema.sample(self) -> Value? {
     valid_value_has_sample(@nodes, @samples, @root, value)
   }
 
-  (try @samples[@root]).value
+  @sample_of(@root)
+}
+
+internal fn Schema.has_finite_values(self, id: TypeId) -> Bool {
+  claim result == has_finite_values(self, id)
+
+  @samples.get(id) is some(some(_))
+}
+
+// Returns a smallest value of this type, if it has finite values.
+internal fn Schema.sample_of(self, id: TypeId) -> read Value? {
+  proved require id < @nodes.size
+  claim (result is not none) == has_finite_values(self, id)
+
+  (try @samples[id]).value
 }
 
 // Says where one of this schema's types was written, as in `Player.bag[]:potion`.

@@ -171,7 +171,7 @@ fn visit(
 
     decreases comparison.rank(outer)
 
-    if comparison.older.samples[outer.older] is none { return }
+    if not comparison.older.has_finite_values(outer.older) { return }
     trail[inner] = Arrival { parent: trail.size - 1, part: none, depth }
     outer = inner
   }

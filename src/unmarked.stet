@@ -3,8 +3,10 @@
 import ./graph { FieldNode, is_valid }
 import ./plan { Plan, is_plan }
 import ./rules { Comparison, Pair, share_a_case, sources_of, target_of }
-import ./samples { valid_value_has_sample }
 import ./schema { marked_field_has_no_default }
+import ./spec/finite_values {
+  finite_variant_has_finite_case, has_finite_values, valid_value_shows_finite,
+}
 import ./spec/step_rules { is_step }
 import ./step { Step }
 import ./value { Value, weight_of_record }
@@ -69,7 +71,7 @@ pub proof fn reading_survives_marks(
     (:variant(old_cases), :variant(new_cases), :case(name, payload), :case(new_name, filled)) => {
       if target_of(name, new_cases) is none { return }
       child = Pair { older: old_cases.payloads[name], newer: new_cases.payloads[new_name] }
-      valid_value_has_sample(plain.older.nodes, plain.older.samples, child.older, payload)
+      valid_value_shows_finite(plain.older, pair.older, value)
       reading_survives_marks(plain, marked, child, payload, filled)
     }
     else => {}
@@ -101,14 +103,14 @@ proof fn step_survives_marks(plain: Comparison, marked: Comparison, pair: Pair, 
 
   older = marked.older
   prove plain.inner_pair(pair) is none
-  sample = older.samples[pair.older] else return
-  match (older.nodes[pair.older], marked.newer.nodes[pair.newer], sample.value) {
-    (:record(old_fields), :record(new_fields), _) =>
+  if not has_finite_values(older, pair.older) { return }
+  match (older.nodes[pair.older], marked.newer.nodes[pair.newer]) {
+    (:record(old_fields), :record(new_fields)) =>
       filled_record_is_not_wrapped(marked, pair, old_fields, new_fields)
-    // The plan either found a new case for the sample, or caught it because another is shared.
-    (:variant(old_cases), :variant(new_cases), :case(name, payload)) => {
-      valid_value_has_sample(older.nodes, older.samples, old_cases.payloads[name], payload)
-      prove share_a_case(old_cases, new_cases, older.samples)
+    // Some old case has finite values. It's either shared, or was caught because another one is.
+    (:variant(old_cases), :variant(new_cases)) => {
+      finite_variant_has_finite_case(older, pair.older)
+      prove share_a_case(old_cases, new_cases, older)
     }
     else => {}
   }

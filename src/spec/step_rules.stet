@@ -5,11 +5,12 @@ import ../reason { Reason }
 import ../rules { Comparison, Pair, sources_of, target_of }
 import ../step { CaseStep, FieldStep, Outcome, Step, WrapStep }
 import ../value { Value }
+import ./finite_values { has_finite_values }
 
 // The step follows the rules for this pair.
 pub spec fn is_step(comparison: Comparison, pair: Pair, step: Step) -> Bool {
   if not comparison.has(pair) { return false }
-  if comparison.older.samples[pair.older] is none { return step is :no_values }
+  if not has_finite_values(comparison.older, pair.older) { return step is :no_values }
   if comparison.inner_pair(pair) is not none {
     return step is :wrap(wrap) and is_wrap_step(comparison, pair, wrap)
   }
@@ -28,7 +29,7 @@ pub spec fn is_step(comparison: Comparison, pair: Pair, step: Step) -> Bool {
       is_case_step(comparison, pair, old_cases, new_cases, name, case)
     })
       and every name, payload in old_cases.payloads {
-        cases.has(name) or comparison.older.samples[payload] is none
+        cases.has(name) or not has_finite_values(comparison.older, payload)
       }
     else => false
   }
@@ -88,7 +89,7 @@ pub spec fn is_case_step(
       and new_cases.payloads.get(step.new_name) == payload.newer
     none => target_of(name, new_cases) is none
       and comparison.catch_all(pair) == step.new_name
-      and comparison.older.samples.get(older) is some(some(_))
+      and has_finite_values(comparison.older, older)
   }
 }
 

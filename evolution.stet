@@ -14,7 +14,7 @@ import ./src/plan
 import ./src/primitive
 import ./src/reading
 import ./src/reason
-import ./src/rules { Comparison }
+import ./src/comparison { Comparison }
 import ./src/schema
 import ./src/search
 import ./src/step
@@ -77,7 +77,7 @@ pub type Reason = reason.Reason
 pub type Plan = plan.Plan
 pub type Change = changes.Change
 pub type Action = changes.Action
-pub type Pair = rules.Pair
+pub type Pair = comparison.Pair
 pub type Step = step.Step
 pub type RecordStep = step.RecordStep
 pub type FieldStep = step.FieldStep

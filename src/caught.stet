@@ -3,7 +3,7 @@
 import ./changes { changes_of, does }
 import ./plan { Plan, is_plan }
 import ./reading { node_is_as_written }
-import ./rules { Comparison, Pair }
+import ./comparison { Comparison, Pair }
 import ./spec/finite_values { finite_variant_has_finite_case, has_finite_values }
 import ./spec/step_rules { is_step }
 import ./step { Step }

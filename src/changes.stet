@@ -3,7 +3,7 @@
 import ./marks { Mark }
 import ./plan { Plan }
 import ./primitive { Primitive }
-import ./rules { Pair }
+import ./comparison { Pair }
 import ./schema { Schema }
 import ./spec/finite_values { has_finite_values }
 import ./spelling { spelled }

@@ -6,7 +6,7 @@ import ./matching {
 }
 import ./primitive { Primitive }
 import ./reason { Reason, Trouble }
-import ./rules { Comparison, Pair }
+import ./comparison { Comparison, Pair }
 import ./schema { marked_field_has_no_default }
 import ./spec/finite_values { has_finite_values }
 import ./spec/step_rules { are_dropped, is_case_step, is_field_step, is_outcome, reads_field }

@@ -3,7 +3,7 @@
 import ./graph { is_valid }
 import ./plan { is_plan, refers_to }
 import ./primitive { widened }
-import ./rules { Comparison, Pair }
+import ./comparison { Comparison, Pair }
 import ./spec/finite_values { valid_value_shows_finite }
 import ./spec/step_rules { is_step, is_wrap_step }
 import ./step { Step, WrapStep }

@@ -26,8 +26,8 @@ pub data Field {
 }
 
 // `is_catch_all` declares the one case of a variant that an old case becomes when no new case
-// answers to it, so long as the two variants share some other case. The old payload is discarded,
-// so this one has to be the empty record.
+// answers to it, so long as the two variants share a case, which may be the catch-all itself. The
+// old payload is discarded, so this one has to be the empty record.
 pub data Case {
   name: Text,
   payload: Type = :record([]),

@@ -2,7 +2,7 @@
 
 import ./graph { is_valid }
 import ./reason { Trouble }
-import ./rules { Comparison, Pair, sources_of, target_of }
+import ./comparison { Comparison, Pair, sources_of, target_of }
 import ./spec/finite_values { has_finite_values }
 import ./spec/step_rules { is_trouble }
 import ./value { Part, Value, path_text }

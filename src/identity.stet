@@ -1,25 +1,15 @@
-// Recognizes a plan that changes nothing, and proves that identical schemas always get one.
+// Proves that identical schemas always get a plan that changes nothing, and that such a plan reads
+// each value as itself. Nothing here runs.
 
 import ./graph { aliases_are_not_names, is_valid }
 import ./plan { is_plan, refers_to }
-import ./rules { Comparison, Pair, share_a_case, sources_of }
+import ./comparison { Comparison, Pair, share_a_case, sources_of }
 import ./spec/finite_values {
   finite_variant_has_finite_case, has_finite_values, valid_value_shows_finite,
 }
 import ./spec/step_rules { is_outcome, is_step, reads_field }
-import ./step { Outcome, Step }
+import ./step { Outcome, Step, changes_nothing }
 import ./value { Value, weight_of_record }
-
-// The step itself changes nothing, though its children's steps may.
-pub fn changes_nothing(step: Step) -> Bool {
-  match step {
-    :keep | :list(_) | :no_values => true
-    :widen(_, _) | :wrap(_) => false
-    :record(record) => record.dropped.is_empty()
-      and record.fields.all((name, field) => field is :convert(source, _) and source == name)
-    :variant(cases) => cases.all((name, case) => case.new_name == name and case.payload is not none)
-  }
-}
 
 // If no step changes anything, the rules read each value as itself, so it needn't be rebuilt.
 pub proof fn reads_as_itself(

@@ -4,7 +4,7 @@ import ./changes { Action, cases_read_as, changes_of, does, keeps_values }
 import ./graph { is_valid }
 import ./plan { Plan, refers_to }
 import ./primitive { widening_merges_nothing }
-import ./rules { Pair }
+import ./comparison { Pair }
 import ./schema { Schema }
 import ./spec/finite_values { valid_value_shows_finite }
 import ./spec/step_rules { is_step, reads_field }

@@ -3,7 +3,7 @@
 
 import ./graph { Cases, FieldNode, Node, TypeId }
 import ./marks { Mark, marked_type }
-import ./rules { Comparison, Pair, share_a_case, share_a_field, sources_of, target_of }
+import ./comparison { Comparison, Pair, share_a_case, share_a_field, sources_of, target_of }
 import ./schema { Schema }
 
 // The old fields that a new field answers to, by its name and then by its aliases. It stops looking

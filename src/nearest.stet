@@ -4,7 +4,7 @@ import ./example { Arrival, Example, depth_of, descends, is_example, leads_to_tr
 import ./graph { is_valid }
 import ./plan { refers_to }
 import ./reason
-import ./rules { Comparison, Pair }
+import ./comparison { Comparison, Pair }
 import ./spec/finite_values { has_finite_values, valid_value_shows_finite }
 import ./spec/step_rules { is_step, is_trouble }
 import ./step { Step }

@@ -1,13 +1,13 @@
 // A conversion plan: a step for each pair of types that a conversion can come to.
 
 import ./changes { Change, changes_of }
+import ./comparison { Comparison, Pair, reading_is_valid }
 import ./convert { run }
 import ./graph { InvalidValue }
-import ./identity { changes_nothing, reads_as_itself }
+import ./identity { reads_as_itself }
 import ./reading { graphs_read_as_described, is_reading }
-import ./rules { Comparison, Pair, reading_is_valid }
 import ./spec/step_rules { is_step }
-import ./step { Step }
+import ./step { Step, changes_nothing }
 import ./value { Value }
 
 pub type Plan {

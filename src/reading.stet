@@ -11,7 +11,9 @@ import ./marks { is_mark_of }
 import ./meaning { graph_has_same_values, is_value_of }
 import ./names { shape_of }
 import ./primitive { widened }
-import ./rules { Comparison, Pair, content_of, share_a_case, share_a_field, sources_of, target_of }
+import ./comparison {
+  Comparison, Pair, content_of, share_a_case, share_a_field, sources_of, target_of,
+}
 import ./schema { Schema }
 import ./spec/finite_values { has_finite_values, valid_value_shows_finite }
 import ./value { Value, weight_of_record }

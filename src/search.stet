@@ -1,18 +1,18 @@
 // Visits every pair of types that reading an old value can come to, nearest first.
 
 import ./compare { compare }
+import ./comparison { Comparison, Pair }
 import ./example {
   Arrival, Example, arrives, can_hold, depth_of, example_of, is_example, is_trail, pair_at,
 }
-import ./identity { changes_nothing, is_mirror, type_is_not_wrapped_in_itself, type_matches_itself }
+import ./identity { is_mirror, type_is_not_wrapped_in_itself, type_matches_itself }
 import ./matching { Wrapping, find_wrapping }
 import ./nearest {
   has_inner_pairs, has_no_shortcuts, is_breadth_first, is_nearest, is_within, nothing_breaks_sooner,
 }
 import ./plan { Plan, is_for, is_plan, refers_to }
-import ./rules { Comparison, Pair }
 import ./spec/step_rules { is_step }
-import ./step { Step }
+import ./step { Step, changes_nothing }
 import ./value { Part }
 
 pub type Verdict = compatible(Plan) | breaking(Example)

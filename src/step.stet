@@ -3,7 +3,7 @@
 import ./marks { Mark }
 import ./primitive { Primitive }
 import ./reason { Trouble }
-import ./rules { Pair }
+import ./comparison { Pair }
 import ./value { Value }
 
 // How to convert the values of one pair of types. A Pair in a step names a child's step.
@@ -32,3 +32,14 @@ pub data WrapStep { mark: Mark, inner: Pair, defaults: Map<Text, Value?> = Map()
 
 // What comparing one pair of types comes to.
 pub type Outcome = step(Step) | trouble(Trouble)
+
+// The step itself changes nothing, though its children's steps may.
+pub fn changes_nothing(step: Step) -> Bool {
+  match step {
+    :keep | :list(_) | :no_values => true
+    :widen(_, _) | :wrap(_) => false
+    :record(record) => record.dropped.is_empty()
+      and record.fields.all((name, field) => field is :convert(source, _) and source == name)
+    :variant(cases) => cases.all((name, case) => case.new_name == name and case.payload is not none)
+  }
+}

@@ -2,7 +2,7 @@
 
 import ./graph { FieldNode, is_valid }
 import ./plan { Plan, is_plan }
-import ./rules { Comparison, Pair, share_a_case, sources_of, target_of }
+import ./comparison { Comparison, Pair, share_a_case, sources_of, target_of }
 import ./schema { marked_field_has_no_default }
 import ./spec/finite_values {
   finite_variant_has_finite_case, has_finite_values, valid_value_shows_finite,

@@ -2,7 +2,7 @@
 
 import ../graph { Cases, FieldNode, is_valid }
 import ../reason { Reason }
-import ../rules { Comparison, Pair, sources_of, target_of }
+import ../comparison { Comparison, Pair, sources_of, target_of }
 import ../step { CaseStep, FieldStep, Outcome, Step, WrapStep }
 import ../value { Value }
 import ./finite_values { has_finite_values }

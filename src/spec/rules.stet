@@ -1,24 +1,7 @@
 // The rules by which an old value is read under a new schema. They're definitions for claims to
 // use, and never run: the checker and the converter are both proved against them.
 
-import ./circles { inner_of, rank_of }
-import ./graph { Cases, FieldNode, Node, TypeId, is_valid }
-import ./marks { Mark }
-import ./primitive { Primitive, Widenings, widened, widened_value_is_valid }
-import ./schema { Schema }
-import ./spec/finite_values { has_finite_values }
-import ./value { Part, Value, weight_of_record }
-
-pub data Comparison { older: Schema, newer: Schema, widenings: Widenings }
-
-// A type of the old schema, and the type of the new one that it's read as.
-pub data Pair { older: TypeId, newer: TypeId }
-
-pub fn Comparison.root(self) -> Pair {
-  claim result.older == @older.root and result.newer == @newer.root
-
-  Pair { older: @older.root, newer: @newer.root }
-}
+part of comparison
 
 pub spec fn Comparison.has(self, pair: Pair) -> Bool {
   pair.older < @older.nodes.size and pair.newer < @newer.nodes.size

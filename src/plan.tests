@@ -1,6 +1,5 @@
 import ./description { Field, Type }
 import /tests/helpers { case, chain, endless, field, int32, int8, plan_for, text }
-import ./plan { Plan }
 import ./primitive { Widenings }
 import ./schema { Schema }
 

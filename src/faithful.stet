@@ -4,7 +4,7 @@
 import ./description { Case, Definition, Field, Type }
 import ./graph { Cases, FieldNode, Node }
 import ./members { are_apart, case_members, field_members }
-import ./names { shape_of }
+import ./type_names { shape_of }
 
 pub spec fn is_faithful(definitions: [Definition], types: [Type], nodes: [Node]) -> Bool {
   nodes.size == types.size

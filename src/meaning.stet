@@ -4,7 +4,7 @@
 import ./description { Definition, Type }
 import ./faithful { is_faithful, is_node_of, stands_for }
 import ./graph { Node, is_valid }
-import ./names { shape_of }
+import ./type_names { shape_of }
 import ./value { Value, weight_of_record }
 
 pub spec fn is_value_of(definitions: [Definition], type: Type, value: Value) -> Bool {

@@ -31,7 +31,7 @@ spec fn clash(member: Member, other: Member) -> Bool {
 
 // Every member's name is added in order, and then every member's aliases. `id` is the record's or
 // the variant's.
-pub data Names {
+pub data MemberNames {
   id: TypeId,
   members: ProofOnly<List<Member>>,
   own: Set<Text> = Set(),
@@ -39,7 +39,7 @@ pub data Names {
 }
 
 // `own` has just the names of the first `count` members, which all differ.
-pub spec fn Names.has_names(self, count: Int) -> Bool {
+pub spec fn MemberNames.has_names(self, count: Int) -> Bool {
   0 <= count <= @members.size
     and (every at in 0..count {
       @own.has(@members[at].name)
@@ -51,7 +51,7 @@ pub spec fn Names.has_names(self, count: Int) -> Bool {
 }
 
 // `aliases` has just the aliases of the first `count` members, and each leads to its member.
-pub spec fn Names.has_aliases(self, count: Int) -> Bool {
+pub spec fn MemberNames.has_aliases(self, count: Int) -> Bool {
   0 <= count <= @members.size
     and (every at in 0..count { @lead_to(@members[at].aliases, @members[at].name) })
     and every alias, name in @aliases {
@@ -61,11 +61,11 @@ pub spec fn Names.has_aliases(self, count: Int) -> Bool {
     }
 }
 
-spec fn Names.lead_to(self, aliases: [Text], name: Str) -> Bool {
+spec fn MemberNames.lead_to(self, aliases: [Text], name: Str) -> Bool {
   every alias in aliases { alias == name or @aliases.get(alias) == name }
 }
 
-pub fn Names.add(edit self, name: Str, places: Places, at: ProofOnly<Size>) {
+pub fn MemberNames.add(edit self, name: Str, places: Places, at: ProofOnly<Size>) {
   proved require @id < places.size()
   proved require at < @members.size and @members[at].name == name and @has_names(at)
   claim if succeeds { @has_names(at + 1) } else { not are_apart(@members) }
@@ -78,7 +78,7 @@ pub fn Names.add(edit self, name: Str, places: Places, at: ProofOnly<Size>) {
 }
 
 // Returns the aliases without those that say nothing new: repeats, and the member's own name.
-pub fn Names.add_aliases(
+pub fn MemberNames.add_aliases(
   edit self,
   name: Str,
   aliases: [Text],
@@ -121,7 +121,7 @@ pub fn Names.add_aliases(
   added
 }
 
-pub proof fn added_members_are_apart(names: Names) {
+pub proof fn added_members_are_apart(names: MemberNames) {
   require names.has_names(names.members.size), names.has_aliases(names.members.size)
   claim are_apart(names.members)
 }

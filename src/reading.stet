@@ -1,7 +1,7 @@
 // How an old value is read, in terms of the two descriptions that the user wrote, and a proof that
 // the rules on graphs say the same. Nothing here runs.
 
-import ./catch_alls { is_catch_all_of }
+import ./catch_all_declarations { is_catch_all_of }
 import ./description { Case, Definition, Field, Type }
 import ./faithful {
   are_case_aliases, are_field_nodes, are_payloads, are_same_aliases, is_node_of, stands_for,
@@ -9,7 +9,7 @@ import ./faithful {
 import ./graph { Cases, FieldNode }
 import ./marks { is_mark_of }
 import ./meaning { graph_has_same_values, is_value_of }
-import ./names { shape_of }
+import ./type_names { shape_of }
 import ./primitive { widened }
 import ./comparison {
   Comparison, Pair, content_of, share_a_case, share_a_field, sources_of, target_of,

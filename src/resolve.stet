@@ -1,6 +1,6 @@
 // Turns a description into a graph, by giving each type a number and resolving each name.
 
-import ./catch_alls { are_catch_alls_of, find_catch_all, is_catch_all_of }
+import ./catch_all_declarations { are_catch_alls_of, find_catch_all, is_catch_all_of }
 import ./description { Case, Definition, Field, MalformedSchema, Type }
 import ./faithful {
   are_case_aliases, are_field_nodes, are_payloads, are_same_aliases, is_faithful, is_node_of,
@@ -8,8 +8,10 @@ import ./faithful {
 }
 import ./graph { Cases, FieldNode, Node, TypeId, aliases_are_not_names, is_closed, refers_below }
 import ./marks { Mark, are_marks_of, find_mark, is_mark_of }
-import ./members { Names, added_members_are_apart, are_apart, case_members, field_members }
-import ./names { definition_of, name_means_its_definition, shape_named, followed, synonym_count }
+import ./members { MemberNames, added_members_are_apart, are_apart, case_members, field_members }
+import ./type_names {
+  definition_of, name_means_its_definition, shape_named, followed, synonym_count,
+}
 import ./places { Origin, Places, place_of_definition }
 import ./well_formed { are_sound, are_well_formed, covers_definitions, is_sound, is_well_formed }
 
@@ -297,7 +299,7 @@ fn Numbering.fields_of(edit self, take fields: List<Field>, id: TypeId) -> Map<T
   }
 
   spec members = field_members(fields)
-  var names = Names { id, members: proof_only(members) }, nodes = Map<Text, FieldNode>()
+  var names = MemberNames { id, members: proof_only(members) }, nodes = Map<Text, FieldNode>()
   for at, field in fields { names.add(field.name, @places, proof_only(at)) }
 
   for at, field in take fields {
@@ -342,7 +344,7 @@ fn Numbering.cases_of(edit self, take cases: List<Case>, id: TypeId) -> Cases {
   }
 
   spec members = case_members(cases)
-  var names = Names { id, members: proof_only(members) }, payloads = Map<Text, TypeId>()
+  var names = MemberNames { id, members: proof_only(members) }, payloads = Map<Text, TypeId>()
   for at, case in cases {
     invariant identical(names.members, members) and names.has_names(at) and names.aliases.is_empty()
 

@@ -1,6 +1,8 @@
 // A schema that's known to be well formed.
 
-import ./catch_alls { are_catch_alls_of, catch_alls_are_empty, refuse_catch_all_payloads }
+import ./catch_all_declarations {
+  are_catch_alls_of, catch_alls_are_empty, refuse_catch_all_payloads,
+}
 import ./circles { are_ranks, rank_wrappers }
 import ./description { Definition, Description, MalformedSchema, Type }
 import ./faithful { is_faithful, is_node_of, stands_for }

@@ -1,6 +1,6 @@
 // Which descriptions are well formed, and a proof that their graphs show it. Nothing here runs.
 
-import ./catch_alls {
+import ./catch_all_declarations {
   are_catch_alls_of, carries_nothing, catch_alls_are_empty, has_one_catch_all_at_most,
 }
 import ./circles { ends, ends_within, has_no_circles, inner_of }
@@ -10,7 +10,7 @@ import ./graph { Node, TypeId, is_valid }
 import ./marks { Mark, are_marks_of, is_mark_of, is_well_marked }
 import ./meaning { graph_has_same_values, is_value_of }
 import ./members { are_apart, case_members, field_members }
-import ./names { shape_of }
+import ./type_names { shape_of }
 import ./schema { defaults_are_valid }
 
 pub spec fn is_well_formed(root: Type, definitions: [Definition]) -> Bool {

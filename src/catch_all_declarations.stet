@@ -1,5 +1,6 @@
-// The case of a variant that takes the old cases which no other answers to. Like marks, catch-alls
-// are kept beside the graph, since they play no part in which values are valid.
+// Finds the catch-all that each variant declares, and refuses a malformed one. Like marks, they're
+// kept beside the graph, since they play no part in which values are valid. `find_catcher`, in
+// matching.stet, decides when one catches.
 
 import ./description { MalformedSchema, Type }
 import ./graph { Node, TypeId }

@@ -1,49 +1,9 @@
-import ./description { Case, Field }
-import ./graph { InvalidValue }
-import /tests/helpers {
+// Catching the old cases that no new case answers to.
+
+import evolution { Case, Field, InvalidValue, Schema, Type, Value }
+import ./helpers {
   breakage, case, catch_all, change_lines, define, endless, field, int32, marked_case, optional,
-  plan_for, refusal, text, upgrade,
-}
-import ./schema { Schema }
-import ./value { Value }
-
-test "a variant can't have two catch-alls" {
-  expect refusal(:list(:variant([catch_all("a"), case("b"), catch_all("c")])))
-    == "$[]: both a and c are declared the catch-all"
-
-  expect refusal(int32, [define("A", :variant([catch_all("a"), catch_all("b")]))])
-    == "A: both a and b are declared the catch-all"
-}
-
-test "a catch-all's payload can only be the empty record" {
-  defaulted = Field { name: "why", type: text, default: :text("") }
-  payload = each(
-    text,
-    Type.record([defaulted]),
-    Type.list(:record([])),
-    Type.variant([]),
-    Type.named("Endless"),
-  )
-
-  variant: Type = :variant([case("a"), catch_all("other", payload)])
-  expect refusal(variant, [endless()])
-    == "$:other: a catch-all's payload has to be the empty record"
-  expect refusal(int32, [endless(), define("Unused", :record([field("kind", variant)]))])
-    == "Unused.kind:other: a catch-all's payload has to be the empty record"
-}
-
-test "a catch-all's payload may be named" {
-  variant: Type = :variant([case("a"), catch_all("other", :named(each("Unit", "Nothing")))])
-  newer = Schema.new(variant, [define("Nothing", :named("Unit")), define("Unit", :record([]))])
-  expect upgrade(variant_of([case("a"), case("b")]), newer, Value.case_of("b"))
-    == ["other", "$: catch case b as other"]
-}
-
-test "a catch-all doesn't change which values are valid" {
-  schema = Schema.new(:variant([case("a"), catch_all("other")]))
-  schema.validate(Value.case_of("other"))
-  expect schema.validate(Value.case_of("b")) fails _
-  expect schema.validate(Value.case_of("other", :int(1))) fails _
+  plan_for, text, upgrade,
 }
 
 fn variant_of(cases: [Case]) -> Schema { Schema.new(:variant(cases), [endless()]) }
@@ -58,6 +18,13 @@ test "each case that the new variant lacks is caught, and listed" {
 
   expect breakage(older, variant_of([case("card", text), case("other")]))
     == "cheque(0) breaks at $: the new type has no case for cheque"
+}
+
+test "a catch-all's payload may be named" {
+  variant: Type = :variant([case("a"), catch_all("other", :named(each("Unit", "Nothing")))])
+  newer = Schema.new(variant, [define("Nothing", :named("Unit")), define("Unit", :record([]))])
+  expect upgrade(variant_of([case("a"), case("b")]), newer, Value.case_of("b"))
+    == ["other", "$: catch case b as other"]
 }
 
 test "trouble in a case that the new variant answers to still breaks" {

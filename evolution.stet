@@ -3,22 +3,22 @@
 
 pub module
 
-import ./src/changes
-import ./src/description
-import ./src/example
-import ./src/graph
-import ./src/identity
-import ./src/marks
-import ./src/nearest
-import ./src/plan
-import ./src/primitive
-import ./src/reading
-import ./src/reason
+import ./src/building/description
+import ./src/building/graph
+import ./src/building/marks
+import ./src/checking/example
+import ./src/checking/reason
+import ./src/checking/search
+import ./src/checking/step
 import ./src/comparison { Comparison }
+import ./src/plan
+import ./src/plans/changes
+import ./src/proofs/identity
+import ./src/proofs/nearest
 import ./src/schema
-import ./src/search
-import ./src/step
-import ./src/value
+import ./src/spec/reading
+import ./src/values/primitive
+import ./src/values/value
 
 // Says whether every value of `older` can be read under `newer`.
 pub fn check(older: Schema, newer: Schema, widenings: Widenings = Widenings.nothing()) -> Verdict {

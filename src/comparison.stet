@@ -3,13 +3,13 @@
 // These are the rules for reading a value. They're a part because most are methods of Comparison.
 part spec/rules
 
-import ./circles { inner_of, rank_of }
-import ./graph { Cases, FieldNode, Node, TypeId, is_valid }
-import ./marks { Mark }
-import ./primitive { Primitive, Widenings, widened, widened_value_is_valid }
+import ./building/circles { inner_of, rank_of }
+import ./building/graph { Cases, FieldNode, Node, TypeId, is_valid }
+import ./building/marks { Mark }
 import ./schema { Schema }
 import ./spec/finite_values { has_finite_values }
-import ./value { Part, Value, weight_of_record }
+import ./values/primitive { Primitive, Widenings, widened, widened_value_is_valid }
+import ./values/value { Part, Value, weight_of_record }
 
 pub data Comparison { older: Schema, newer: Schema, widenings: Widenings }
 

@@ -1,14 +1,14 @@
 // A conversion plan: a step for each pair of types that a conversion can come to.
 
-import ./changes { Change, changes_of }
+import ./building/graph { InvalidValue }
+import ./checking/step { Step, changes_nothing }
 import ./comparison { Comparison, Pair, reading_is_valid }
-import ./convert { run }
-import ./graph { InvalidValue }
-import ./identity { reads_as_itself }
-import ./reading { graphs_read_as_described, is_reading }
+import ./plans/changes { Change, changes_of }
+import ./plans/convert { run }
+import ./proofs/identity { reads_as_itself }
+import ./spec/reading { graphs_read_as_described, is_reading }
 import ./spec/step_rules { is_step }
-import ./step { Step, changes_nothing }
-import ./value { Value }
+import ./values/value { Value }
 
 pub type Plan {
   internal readonly comparison: Comparison,

@@ -1,7 +1,7 @@
-import ./description { Field, Type }
 import /tests/helpers { case, chain, endless, field, int32, int8, plan_for, text }
-import ./primitive { Widenings }
+import ./building/description { Field, Type }
 import ./schema { Schema }
+import ./values/primitive { Widenings }
 
 test "between identical schemas even a NaN and the order of the fields are kept" {
   ratio = Field { name: "b", type: :primitive(:float32), default: :float32(1.0), aliases: ["c"] }

@@ -1,22 +1,22 @@
 // A schema that's known to be well formed.
 
-import ./catch_all_declarations {
+import ./building/catch_all_declarations {
   are_catch_alls_of, catch_alls_are_empty, refuse_catch_all_payloads,
 }
-import ./circles { are_ranks, rank_wrappers }
-import ./description { Definition, Description, MalformedSchema, Type }
-import ./faithful { is_faithful, is_node_of, stands_for }
-import ./graph {
+import ./building/circles { are_ranks, rank_wrappers }
+import ./building/description { Definition, Description, MalformedSchema, Type }
+import ./building/graph {
   InvalidValue, Node, TypeId, aliases_are_not_names, find_invalid, is_closed, is_valid,
 }
-import ./marks { Mark, are_marks_of, is_mark_of }
-import ./meaning { graph_has_same_values, is_value_of }
-import ./places { Origin, Places }
-import ./resolve { Resolved, resolve }
-import ./samples { Sample, are_samples, find_samples, valid_value_has_sample }
+import ./building/marks { Mark, are_marks_of, is_mark_of }
+import ./building/places { Origin, Places }
+import ./building/resolve { Resolved, resolve }
+import ./building/samples { Sample, are_samples, find_samples, valid_value_has_sample }
+import ./spec/faithful { is_faithful, is_node_of, stands_for }
 import ./spec/finite_values { has_finite_values }
-import ./value { Value }
-import ./well_formed { is_well_formed, only_faults_in_the_graph_are_left }
+import ./spec/meaning { graph_has_same_values, is_value_of }
+import ./spec/well_formed { is_well_formed, only_faults_in_the_graph_are_left }
+import ./values/value { Value }
 
 pub type Schema {
   internal readonly root: TypeId,

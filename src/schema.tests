@@ -1,5 +1,5 @@
-import ./description { Field }
 import /tests/helpers { case, catch_all, chain, define, field, int8, refusal, text }
+import ./building/description { Field }
 
 test "names may be recursive, come in any order, and stand for other names" {
   schema = Schema.new(

@@ -1,9 +1,9 @@
 // Which types have finite values, and the ways to show that one has. Nothing here runs.
 
-import ../graph { is_valid }
-import ../samples { valid_value_has_sample }
+import ../building/graph { is_valid }
+import ../building/samples { valid_value_has_sample }
 import ../schema { Schema }
-import ../value { Value }
+import ../values/value { Value }
 
 // Claims use this, and code uses the method of the same name, so that one slip can't change both.
 // A sample is a valid value, and the first lemma shows that any valid value means there's a sample.

@@ -1,10 +1,10 @@
 // Which step a pair of types should get, and which reasons are true of it. Nothing here runs.
 
-import ../graph { Cases, FieldNode, is_valid }
-import ../reason { Reason }
+import ../building/graph { Cases, FieldNode, is_valid }
+import ../checking/reason { Reason }
+import ../checking/step { CaseStep, FieldStep, Outcome, Step, WrapStep }
 import ../comparison { Comparison, Pair, sources_of, target_of }
-import ../step { CaseStep, FieldStep, Outcome, Step, WrapStep }
-import ../value { Value }
+import ../values/value { Value }
 import ./finite_values { has_finite_values }
 
 // The step follows the rules for this pair.

@@ -84,12 +84,18 @@ fn compare_records(
       new_fields.get(done) is some(new_field) and is_field_step(old_fields, done, new_field, step)
     }
 
-    sources = find_sources(name, field, old_fields)
-    fields[name] = match (sources, field.default) {
-      ([source], _) => :convert(source, Pair { older: old_fields[source].type, newer: field.type })
-      ([], some(default)) => :fill(default)
-      ([], none) => return :trouble(Trouble { value: sample, reason: :no_default(name) })
-      else => return :trouble(Trouble { value: sample, reason: :ambiguous_field(name, sources) })
+    var sources = find_sources(name, field, old_fields)
+    if sources.size > 1 {
+      return :trouble(Trouble { value: sample, reason: :ambiguous_field(name, sources) })
+    }
+
+    fields[name] = if sources.pop() is some(source) {
+      pair = Pair { older: old_fields[source].type, newer: field.type }
+      :convert(source, pair)
+    } else if field.default is some(default) {
+      :fill(default)
+    } else {
+      return :trouble(Trouble { value: sample, reason: :no_default(name) })
     }
   }
 

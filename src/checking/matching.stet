@@ -6,28 +6,60 @@ import ../building/marks { Mark, marked_type }
 import ../comparison { Comparison, Pair, share_a_case, share_a_field, sources_of, target_of }
 import ../schema { Schema }
 
-// The old fields that a new field answers to, by its name and then by its aliases. It stops looking
-// once it has `at_most` of them.
-pub fn find_sources(
-  name: Text,
-  field: FieldNode,
-  old_fields: Map<Text, FieldNode>,
-  at_most: Int = Int.max_value(),
-) -> List<Text> {
-  proved require at_most >= 1
-  claim result == sources_of(name, field, old_fields).first_items(at_most)
+// The old fields that a new field answers to, by its name and then by its aliases.
+pub fn find_sources(name: Text, field: FieldNode, old_fields: Map<Text, FieldNode>) -> List<Text> {
+  claim result == sources_of(name, field, old_fields)
 
-  var sources = List<Text>()
-  if old_fields.has(name) { sources.push(name) }
-  for at, alias in field.aliases {
-    invariant sources.size <= at_most
-    invariant sources == ([name] + field.aliases[..at]).filter(source => old_fields.has(source))
+  var sources = List<Text>(), tried: Size = 0
+  while next_source(name, field, old_fields, edit tried) is some(source) {
+    invariant tried <= field.aliases.size + 1
+    invariant sources == sources_among(tried, name, field, old_fields)
+    decreases field.aliases.size + 1 - tried
 
-    if sources.size == at_most { break }
-    if old_fields.has(alias) { sources.push(alias) }
+    sources.push(source)
   }
 
   sources
+}
+
+// Skips the first `tried` of the field's name and aliases, and returns the next that an old field
+// has. It finds one at a time so that `has_shared_field` needs no list and can stop at the first.
+fn next_source(
+  name: Text,
+  field: FieldNode,
+  old_fields: Map<Text, FieldNode>,
+  edit tried: Size,
+) -> read Text? {
+  proved require tried <= field.aliases.size + 1
+
+  spec before = sources_among(old tried, name, field, old_fields)
+
+  claim tried <= field.aliases.size + 1
+  claim match result {
+    some(source) =>
+      tried > old tried and sources_among(tried, name, field, old_fields) == before + [source]
+    none => sources_of(name, field, old_fields) == before
+  }
+
+  while tried <= field.aliases.size {
+    invariant old tried <= tried <= field.aliases.size + 1
+    invariant sources_among(tried, name, field, old_fields) == before
+
+    source = if tried == 0 { name } else { field.aliases[tried - 1] }
+    tried += 1
+    if old_fields.has(source) { return source }
+  }
+
+  none
+}
+
+spec fn sources_among(
+  count: Int,
+  name: Text,
+  field: FieldNode,
+  old_fields: Map<Text, FieldNode>,
+) -> [Text] {
+  ([name] + field.aliases).first_items(count).filter(source => old_fields.has(source))
 }
 
 pub data Target { name: read Text, payload: TypeId }
@@ -101,7 +133,10 @@ pub fn find_catcher(
 fn has_shared_field(old_fields: Map<Text, FieldNode>, new_fields: Map<Text, FieldNode>) -> Bool {
   claim result == share_a_field(old_fields, new_fields)
 
-  new_fields.any((name, field) => not find_sources(name, field, old_fields, at_most: 1).is_empty())
+  new_fields.any((name, field) => {
+    var tried: Size = 0
+    next_source(name, field, old_fields, edit tried) is not none
+  })
 }
 
 // It goes through the smaller variant, so that a wide one isn't scanned for each of many wrappers.

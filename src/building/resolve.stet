@@ -133,7 +133,6 @@ fn number_definitions(take definitions: List<Definition>) -> Numbering {
     invariant places.size() == waiting.size
     invariant every numbered in waiting.items() { numbered is not :named(_) }
     invariant every done in written[..at] { named.has(done.name) or synonyms.has(done.name) }
-    invariant are_numbered(written, waiting.items(), named)
     invariant are_synonyms(written, synonyms) and synonyms.size == synonym_count(written[..at])
     invariant every done in written[..at] {
       identical(definition_of(written, done.name), some(done.type))

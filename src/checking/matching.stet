@@ -12,7 +12,6 @@ pub fn find_sources(name: Text, field: FieldNode, old_fields: Map<Text, FieldNod
 
   var sources = List<Text>(), tried: Size = 0
   while next_source(name, field, old_fields, edit tried) is some(source) {
-    invariant tried <= field.aliases.size + 1
     invariant sources == sources_among(tried, name, field, old_fields)
     decreases field.aliases.size + 1 - tried
 

@@ -97,5 +97,4 @@ proof fn step_needs_no_catch_all(plain: Comparison, catching: Comparison, pair: 
   // A case with finite values wasn't caught, so the variants share it, and a mark wouldn't wrap
   // them.
   finite_variant_has_finite_case(plain.older, pair.older)
-  prove plain.inner_pair(pair) == catching.inner_pair(pair)
 }

@@ -89,8 +89,10 @@ proof fn same_readings_have_same_source(
   weight_of_record(new_a)
   match (step, a, b, new_a, new_b) {
     (:widen(source, target), _, _, _, _) => {
-      // The widening is listed, so it isn't to a float, and any other keeps values apart.
+      // The widening is listed, so it isn't to a float.
       prove does(older, step, :widen(source, target))
+
+      // Any other widening keeps values apart.
       widening_merges_nothing(source, target, a, b)
     }
     (:wrap(wrap), _, _, _, _) => {

@@ -21,6 +21,7 @@ pub proof fn valid_value_shows_finite(schema: Schema, id: Int, value: Value) {
 
   valid_value_has_sample(schema.nodes, schema.samples, id, value)
   if schema.nodes[id] is :variant(cases) and value is :case(name, payload) {
+    // The payload is a valid value too.
     valid_value_has_sample(schema.nodes, schema.samples, cases.payloads[name], payload)
   }
 }

@@ -31,7 +31,7 @@ pub fn compare(comparison: Comparison, pair: Pair) -> Outcome {
     (:record(older), :record(newer)) => compare_records(older, newer, sample)
     (:variant(older), :variant(newer)) => compare_variants(comparison, pair, older, newer)
     else => {
-      reason: reason.Reason = :different_types(old_node.kind(), new_node.kind())
+      reason: Reason = :different_types(old_node.kind(), new_node.kind())
       :trouble(Trouble { value: sample, reason })
     }
   }
@@ -63,7 +63,7 @@ fn compare_primitives(comparison: Comparison, source: Primitive, target: Primiti
   if source == target { return :step(:keep) }
   if comparison.widenings.permits(source, target) { return :step(:widen(source, target)) }
 
-  reason: reason.Reason = if source.widens_to(target) {
+  reason: Reason = if source.widens_to(target) {
     :widening_not_permitted(source, target)
   } else {
     :different_types(source.name, target.name)

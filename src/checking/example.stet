@@ -5,11 +5,11 @@ import ../comparison { Comparison, Pair, sources_of, target_of }
 import ../spec/finite_values { has_finite_values }
 import ../spec/step_rules { is_trouble }
 import ../values/value { Part, Value, path_text }
-import ./reason { Trouble }
+import ./reason { Reason, Trouble }
 
 // `value` is a whole value of the old schema, and `path`, in the old schema's names, leads to the
 // part of it that `reason` is about.
-pub data Example { value: Value, path: List<Part>, reason: reason.Reason }
+pub data Example { value: Value, path: List<Part>, reason: Reason }
 
 // The value is abbreviated, since written out it can be exponentially larger than its schema.
 Example is Shown {
@@ -32,7 +32,7 @@ pub spec fn leads_to_trouble(
   pair: Pair,
   value: Value,
   path: [Part],
-  reason: reason.Reason,
+  reason: Reason,
 ) -> Bool {
   decreases (path.size, comparison.rank(pair))
 
@@ -127,7 +127,7 @@ spec fn breaks(
   pair: Pair,
   value: Value,
   path: [Part],
-  reason: reason.Reason,
+  reason: Reason,
 ) -> Bool {
   is_valid(comparison.older.nodes, pair.older, value)
     and (every output: Value { not comparison.reads_as(pair, value, output) })
@@ -207,12 +207,7 @@ fn enclosing(
   }
 }
 
-proof fn trouble_is_unreadable(
-  comparison: Comparison,
-  pair: Pair,
-  value: Value,
-  reason: reason.Reason,
-) {
+proof fn trouble_is_unreadable(comparison: Comparison, pair: Pair, value: Value, reason: Reason) {
   require is_trouble(comparison, pair, value, reason)
   claim every output: Value { not comparison.reads_as(pair, value, output) }
 }
@@ -225,7 +220,7 @@ proof fn parent_breaks(
   outer: Value,
   inner: Value,
   path: [Part],
-  reason: reason.Reason,
+  reason: Reason,
 ) {
   require descends(comparison, pair, part, child), breaks(comparison, child, inner, path, reason)
   require is_valid(comparison.older.nodes, pair.older, outer)

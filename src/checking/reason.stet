@@ -7,7 +7,7 @@ import ../values/value { Value }
 // Why a value can't be read.
 pub type Reason =
   | different_types(Text, Text)
-  | widening_not_permitted(primitive.Primitive, primitive.Primitive)
+  | widening_not_permitted(Primitive, Primitive)
   | no_default(Text)
   | ambiguous_field(Text, List<Text>)
   | removed_case(Text)
@@ -18,12 +18,12 @@ Reason is Shown {
       :different_types(older, newer) => "{older} can't be read as {newer}"
       :widening_not_permitted(older, newer) =>
         "widening {older.name} to {newer.name} isn't permitted"
-      :no_default(name) => "the new field {spelling.spelled(name)} has no default"
+      :no_default(name) => "the new field {spelled(name)} has no default"
       :ambiguous_field(name, sources) => {
-        choices = sources.map(source => spelling.spelled(source)).join(" or ")
-        "the new field {spelling.spelled(name)} could come from {choices}"
+        choices = sources.map(source => spelled(source)).join(" or ")
+        "the new field {spelled(name)} could come from {choices}"
       }
-      :removed_case(name) => "the new type has no case for {spelling.spelled(name)}"
+      :removed_case(name) => "the new type has no case for {spelled(name)}"
     }
   }
 }

@@ -2,7 +2,7 @@
 
 import ../building/graph { is_valid }
 import ../checking/example { Arrival, Example, depth_of, descends, is_example, leads_to_trouble }
-import ../checking/reason
+import ../checking/reason { Reason }
 import ../checking/step { Step }
 import ../comparison { Comparison, Pair }
 import ../plan { refers_to }
@@ -111,7 +111,7 @@ proof fn short_path_is_clear(
   pair: Pair,
   value: Value,
   path: [Part],
-  reason: reason.Reason,
+  reason: Reason,
 ) {
   require is_searched(comparison, trail, steps, depth),
     is_within(trail, pair, depth - path.size - 1)
@@ -142,7 +142,7 @@ proof fn step_rules_out_trouble(
   pair: Pair,
   step: Step,
   value: Value,
-  reason: reason.Reason,
+  reason: Reason,
 ) {
   require is_step(comparison, pair, step), is_valid(comparison.older.nodes, pair.older, value)
   claim not is_trouble(comparison, pair, value, reason)

@@ -115,12 +115,7 @@ pub spec fn are_defaults(
 }
 
 // The reason is true of this value, at this pair of types.
-pub spec fn is_trouble(
-  comparison: Comparison,
-  pair: Pair,
-  value: Value,
-  reason: reason.Reason,
-) -> Bool {
+pub spec fn is_trouble(comparison: Comparison, pair: Pair, value: Value, reason: Reason) -> Bool {
   if not comparison.has(pair) { return false }
   older = comparison.older.nodes[pair.older]
   newer = comparison.newer.nodes[pair.newer]
